@@ -1,0 +1,18 @@
+# Notes
+
+## Open questions
+- The spec doesn't say what a register's count counts. Here it's every place that names the
+  register: the map, each unretired instruction and each checkpoint. Real cores count fewer places
+  and rely on the order of retirement for the rest. Both free a register in the same cycle.
+- The spec doesn't say what the instruction set has. It has no loads or stores, since they add
+  nothing to renaming. A slow `mul` or `div` stands in for a cache miss.
+
+## Rules that must always hold
+1. Every hidden register is either free or referenced, never both, and its count is exact.
+2. A register is never reused while a name, an unfinished instruction or a checkpoint needs it.
+3. Overwriting one of two names that share a value never changes the other.
+4. After a wrong branch the map is just what it was at that branch, whether a checkpoint brought it
+   back or a backward walk did.
+5. No more checkpoints are in use than the core was given.
+6. A program computes what it would if it ran one instruction at a time, on a core of any size.
+7. A stall always ends: running out of registers slows a program, but never stops it.
