@@ -1,0 +1,84 @@
+// The invented instruction set: eight named registers of 64 bits, and no memory.
+
+pub type Name = r0 | r1 | r2 | r3 | r4 | r5 | r6 | r7
+
+pub const name_count = 8
+
+// The latency is the number of cycles that an operation takes once its inputs are ready.
+pub table Operation | latency: Size {
+  add               | 1
+  sub               | 1
+  mul               | 3
+  div               | 12
+  rem               | 12
+  xor               | 1
+}
+
+pub type Condition = beq | bne | blt | bge
+
+pub type Operand = register(Name) | number(Int)
+
+// An instruction's position in its program. Any address past the last one ends the program.
+pub type Address = Size
+
+// The name that an instruction writes comes first, as it does in assembly text.
+pub type Instruction =
+  | set(Name, Int)
+  | zero(Name)
+  | move(Name, Name)
+  | compute(Operation, Name, Name, Operand)
+  | branch(Condition, Name, Operand, Address)
+  | jump(Address)
+
+// Arithmetic wraps and division can't trap, as on RISC-V. That matters here, since the core runs
+// instructions after a wrong branch on values that the program never meant them to see.
+pub fn Operation.apply(self, left: Int, right: Int) -> Int {
+  match self {
+    :add => left +% right
+    :sub => left -% right
+    :mul => left *% right
+    :div => if right == 0 { -1 } else if right == -1 { 0 -% left } else { left / right }
+    :rem => if right == 0 { left } else if right == -1 { 0 } else { left % right }
+    :xor => left ^ right
+  }
+}
+
+pub fn Condition.holds(self, left: Int, right: Int) -> Bool {
+  match self {
+    :beq => left == right
+    :bne => left != right
+    :blt => left < right
+    :bge => left >= right
+  }
+}
+
+// Returns the name that this sets to zero, if its text alone shows that it does.
+pub fn Instruction.zeroed_name(self) -> Name? {
+  match self {
+    :zero(name) | :set(name, 0) => name
+    :compute(:sub | :xor, name, left, :register(right)) if left == right => name
+    else => none
+  }
+}
+
+pub Operand is Shown {
+  fn text(self) -> Text {
+    match self {
+      :register(name) => name.name
+      :number(number) => "{number}"
+    }
+  }
+}
+
+pub Instruction is Shown {
+  fn text(self) -> Text {
+    match self {
+      :set(name, number) => "set {name.name}, {number}"
+      :zero(name) => "zero {name.name}"
+      :move(name, source) => "move {name.name}, {source.name}"
+      :compute(operation, name, left, right) => "{operation.name} {name.name}, {left.name}, {right}"
+      :branch(condition, left, right, target) => "{condition.name} {left.name}, {right}, @{target}"
+      :jump(target) => "jump @{target}"
+    }
+  }
+}
