@@ -1,0 +1,48 @@
+test "labels may come before or after their use, and on a line of their own" {
+  source = """
+    # Counts down.
+          set r1, 3
+    top:  beq r1, 0, end   # A comment may have a colon: like this.
+          sub\tr1,r1 , 1
+
+          jump top
+    end:
+    """
+
+  expect assemble(source) == [
+    :set(:r1, 3),
+    :branch(:beq, :r1, :number(0), 4),
+    :compute(:sub, :r1, :r1, :number(1)),
+    :jump(1),
+  ]
+}
+
+expect assemble("").is_empty()
+
+test "a printed program assembles to itself" (program: List<Instruction>) {
+  expect assemble(program.map(instruction => "{instruction}").join("\n")) == program
+}
+
+fn complaint(source: Str) -> Text {
+  _ = assemble(source) catch error { return "{error}" }
+  "none"
+}
+
+test "a mistake is reported with its line" {
+  expect complaint("zero r1\n\nload r1") == "line 3: there's no instruction called 'load'"
+  expect complaint("zero") == "line 1: this instruction takes 1 operand"
+  expect complaint("add r1, r2, r3,") == "line 1: this instruction takes 3 operands"
+  expect complaint("move r8, r1") == "line 1: 'r8' isn't a register from r0 to r7"
+  expect complaint("set r1, 9223372036854775808")
+    == "line 1: '9223372036854775808' isn't a decimal number that fits in 64 bits"
+
+  expect complaint("add r1, r1, x")
+    == "line 1: 'x' isn't a register from r0 to r7 or a 64-bit number"
+
+  expect complaint("a b:") == "line 1: 'a b' can't be a label, which has only letters, digits and _"
+  expect complaint("a:\na:") == "line 2: the label 'a' is already defined"
+  expect complaint("jump away") == "line 1: the label 'away' isn't defined"
+  expect complaint("jump @-1") == "line 1: the label '@-1' isn't defined"
+}
+
+test "no text makes the assembler panic" (source: Text) { _ = complaint(source) }
