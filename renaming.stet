@@ -10,8 +10,8 @@ pub type RegisterMap = [Hidden; name_count]
 // Says which register a name is to have.
 pub type Placement = fresh | shared_with(Name) | zero
 
-// What an instruction does to the map.
-pub type Effect = write(Name, Placement) | nothing
+// What an instruction does to the map. A branch saves it, if a checkpoint is available.
+pub type Effect = write(Name, Placement) | branch | nothing
 
 // All that renaming needs to know of an instruction. It reads the names left and right.
 pub data Request { effect: Effect, left: Name? = none, right: Name? = none }
@@ -19,22 +19,28 @@ pub data Request { effect: Effect, left: Name? = none, right: Name? = none }
 // One change to the map.
 pub data Remap { name: Name, from: Hidden, to: Hidden }
 
+// What an instruction keeps so that an earlier map can be brought back.
+pub type History = remap(Remap) | checkpoint(RegisterMap) | nothing
+
 // An instruction in the window. It holds a reference to each register that it mentions.
-pub data Entry { left: Hidden?, right: Hidden?, remap: Remap? = none }
+pub data Entry { left: Hidden?, right: Hidden?, history: History = :nothing }
 
 // The oldest instruction is at position 0 of the window.
 pub type Renamer {
   pub readonly map: RegisterMap,
   pub readonly window: Deque<Entry>,
   pub readonly pool: Pool,
+  pub readonly checkpoint_limit: Size,
+  pub readonly checkpoints_in_use: Size = 0,
 }
 
 // Every name starts out sharing the zero register.
-pub fn Renamer.new(registers: RegisterCount) -> Renamer {
+pub fn Renamer.new(registers: RegisterCount, checkpoint_limit: Size) -> Renamer {
   Renamer {
     map: [zero_register; name_count],
     window: Deque(),
     pool: Pool(registers, zero_references: name_count + 1),
+    checkpoint_limit,
   }
 }
 
@@ -54,9 +60,14 @@ pub fn Renamer.rename(edit self, request: Request) -> Entry? {
       to = try place(edit @pool, @map, placement)
 
       // The map's reference to the old register passes to the entry.
-      entry.remap = Remap { name, from: @map[Int(name)], to }
+      entry.history = :remap(Remap { name, from: @map[Int(name)], to })
       @pool.hold(to)
       @map[Int(name)] = to
+    }
+    :branch => if @checkpoints_in_use < @checkpoint_limit {
+      entry.history = :checkpoint(@map)
+      hold_map(edit @pool, @map)
+      @checkpoints_in_use += 1
     }
     :nothing => {}
   }
@@ -71,8 +82,52 @@ pub fn Renamer.rename(edit self, request: Request) -> Entry? {
 pub fn Renamer.retire(edit self) {
   require not @window.is_empty()
 
-  release_entry(edit @pool, @window[0])
+  release_entry(edit @pool, edit @checkpoints_in_use, @window[0])
   @window.pop_front()
+}
+
+// Gives up the checkpoint, if it has one, of a branch that went the way that was guessed.
+pub fn Renamer.confirm(edit self, position: Size) {
+  require position < @window.size
+
+  :checkpoint(saved) = @window[position].history else return
+  release_map(edit @pool, saved)
+  @checkpoints_in_use -= 1
+  @window[position].history = :nothing
+}
+
+// Brings back the map that a wrong branch saved, and removes every instruction after the branch.
+// If the branch has no checkpoint, this changes nothing and returns false.
+pub fn Renamer.restore(edit self, position: Size) -> Bool {
+  require position < @window.size
+
+  :checkpoint(saved) = @window[position].history else return false
+  while @window.size > position + 1 {
+    release_entry(edit @pool, edit @checkpoints_in_use, @window[@window.size - 1])
+    @window.pop_back()
+  }
+
+  // The checkpoint's references pass to the map.
+  release_map(edit @pool, @map)
+  @map = saved
+  @checkpoints_in_use -= 1
+  @window[position].history = :nothing
+  true
+}
+
+// Takes one step of a backward walk, by undoing the youngest instruction and removing it.
+pub fn Renamer.undo(edit self) {
+  require not @window.is_empty()
+
+  entry = @window[@window.size - 1]
+  if entry.history is :remap(remap) {
+    @pool.hold(remap.from)
+    @pool.release(@map[Int(remap.name)])
+    @map[Int(remap.name)] = remap.from
+  }
+
+  release_entry(edit @pool, edit @checkpoints_in_use, entry)
+  @window.pop_back()
 }
 
 // Returns the register that a placement asks for, with one more reference than it had.
@@ -87,11 +142,26 @@ fn place(edit pool: Pool, map: RegisterMap, placement: Placement) -> Hidden? {
   register
 }
 
-fn release_entry(edit pool: Pool, entry: Entry) {
+fn release_entry(edit pool: Pool, edit checkpoints_in_use: Size, entry: Entry) {
   if entry.left is some(register) { pool.release(register) }
   if entry.right is some(register) { pool.release(register) }
-  if entry.remap is some(remap) {
-    pool.release(remap.from)
-    pool.release(remap.to)
+  match entry.history {
+    :remap(remap) => {
+      pool.release(remap.from)
+      pool.release(remap.to)
+    }
+    :checkpoint(saved) => {
+      release_map(edit pool, saved)
+      checkpoints_in_use -= 1
+    }
+    :nothing => {}
   }
+}
+
+fn hold_map(edit pool: Pool, map: RegisterMap) {
+  for register in map { pool.hold(register) }
+}
+
+fn release_map(edit pool: Pool, map: RegisterMap) {
+  for register in map { pool.release(register) }
 }
