@@ -1,0 +1,225 @@
+// The core: it renames instructions in order, runs each when its inputs are ready, and retires them
+// in order. There are always enough execution units.
+
+import ./calendar { Calendar }
+import ./isa { Address, Instruction, Name, Operand }
+import ./pool { Hidden, RegisterCount }
+import ./renaming { Entry, Renamer, Request }
+
+pub type Positive = Size where it >= 1
+
+pub data Config {
+  // The number of hidden registers, including the one that always holds zero.
+  registers: RegisterCount = 32,
+  // The most instructions that can be renamed and not yet retired.
+  window: Positive = 32,
+  // The most instructions that are renamed, retired or undone in a cycle.
+  width: Positive = 4,
+  // If this is false, moves and zeroing take a register and a cycle like any other instruction.
+  eliminates: Bool = true,
+}
+
+pub data Stats {
+  cycles: Size = 0,
+  renamed: Size = 0,
+  retired: Size = 0,
+  // These two count only instructions that retired.
+  moves_eliminated: Size = 0,
+  zeroings_eliminated: Size = 0,
+  // These two count the cycles in which renaming stopped short.
+  register_stalls: Size = 0,
+  window_stalls: Size = 0,
+}
+
+// How the core deals with an instruction. Only the first needs an execution unit.
+type Handling = execute | eliminate_move | eliminate_zeroing | follow_jump
+
+// What can be worked out about an instruction before the program runs.
+type Decoded { request: Request, handling: Handling, latency: Size = 1 }
+
+// The progress of the instruction at the same position in the renamer's window.
+type Slot { address: Address, finishes_at: Size, is_finished: Bool }
+
+// A hidden register's value, which isn't there until the cycle ready_at.
+type Cell { value: Int = 0, ready_at: Size = 0 }
+
+pub type Core {
+  pub readonly config: Config,
+  pub readonly program: List<Instruction>,
+  pub readonly stats: Stats = Stats {},
+  decoded: List<Decoded>,
+  renamer: Renamer,
+  slots: Deque<Slot> = Deque(),
+  cells: List<Cell>,
+  // Each item is a position in the window plus stats.retired, which retirement doesn't change.
+  calendar: Calendar = Calendar(),
+  next_address: Address = 0,
+  is_waiting_for_branch: Bool = false,
+}
+
+// Returns a core that's about to run the program, with zero in every name.
+pub fn Core.new(take program: List<Instruction>, config: Config = Config {}) -> Core {
+  Core {
+    config,
+    decoded: program.map(instruction => decode(instruction, config.eliminates)),
+    program,
+    renamer: Renamer(config.registers, 0),
+    cells: List.filled(config.registers, Cell {}),
+  }
+}
+
+fn decode(instruction: Instruction, eliminates: Bool) -> Decoded {
+  if eliminates and instruction.zeroed_name() is some(name) {
+    return Decoded {
+      request: Request { effect: :write(name, :zero) },
+      handling: :eliminate_zeroing,
+    }
+  }
+
+  match instruction {
+    :move(name, source) if eliminates => Decoded {
+      request: Request { effect: :write(name, :shared_with(source)) },
+      handling: :eliminate_move,
+    }
+    :move(name, source) => Decoded {
+      request: Request { effect: :write(name, :fresh), left: source },
+      handling: :execute,
+    }
+    :set(name, _) | :zero(name) => Decoded {
+      request: Request { effect: :write(name, :fresh) },
+      handling: :execute,
+    }
+    :compute(operation, name, left, right) => Decoded {
+      request: Request { effect: :write(name, :fresh), left, right: name_in(right) },
+      handling: :execute,
+      latency: operation.latency,
+    }
+    :branch(_, left, right, _) => Decoded {
+      request: Request { effect: :branch, left, right: name_in(right) },
+      handling: :execute,
+    }
+    :jump(_) => Decoded { request: Request { effect: :nothing }, handling: :follow_jump }
+  }
+}
+
+fn name_in(operand: Operand) -> Name? {
+  if operand is :register(name) { name } else { none }
+}
+
+// Says whether the program has ended, and all of its instructions have retired.
+pub fn Core.is_done(self) -> Bool { @next_address >= @program.size and @slots.is_empty() }
+
+// Returns the value in the register that a name has now, or none if it's yet to be computed.
+pub fn Core.value_of(self, name: Name) -> Int? {
+  cell = @cells[@renamer.register_of(name)]
+  if cell.ready_at <= @stats.cycles { cell.value } else { none }
+}
+
+// Runs until the program is done, or for this many cycles if that comes first.
+pub fn Core.run(edit self, cycles: Size) {
+  for _ in 0..cycles {
+    if @is_done() { return }
+    @run_cycle()
+  }
+}
+
+// The stages run last to first, so that an instruction passes through at most one in a cycle.
+fn Core.run_cycle(edit self) {
+  @stats.cycles += 1
+  @calendar.advance()
+  @retire_finished()
+  @finish_due()
+  @rename_next()
+}
+
+fn Core.retire_finished(edit self) {
+  for _ in 0..@config.width {
+    if @slots.is_empty() or not @slots[0].is_finished { return }
+    match @decoded[@slots[0].address].handling {
+      :eliminate_move => @stats.moves_eliminated += 1
+      :eliminate_zeroing => @stats.zeroings_eliminated += 1
+      :execute | :follow_jump => {}
+    }
+
+    @slots.pop_front()
+    @renamer.retire()
+    @stats.retired += 1
+  }
+}
+
+fn Core.finish_due(edit self) {
+  var index = 0
+  while @calendar.due(index) is some(item) {
+    @execute(item - @stats.retired)
+    index += 1
+  }
+}
+
+fn Core.execute(edit self, position: Size) {
+  entry = @renamer.window[position]
+  @slots[position].is_finished = true
+  value = match @program[@slots[position].address] {
+    :set(_, number) => number
+    :zero(_) => 0
+    :move(_, _) => @input(entry.left)
+    :compute(operation, _, _, right) =>
+      operation.apply(@input(entry.left), @operand(right, entry.right))
+    :branch(condition, _, right, target) => {
+      if condition.holds(@input(entry.left), @operand(right, entry.right)) {
+        @next_address = target
+      }
+
+      @is_waiting_for_branch = false
+      return
+    }
+    :jump(_) => panic("a jump is followed when it's renamed")
+  }
+
+  :remap(remap) = entry.history else panic("a result is given a register when it's renamed")
+  @cells[remap.to].value = value
+}
+
+fn Core.input(self, register: Hidden?) -> Int {
+  @cells[register else panic("decode asks for each name that an instruction reads")].value
+}
+
+fn Core.operand(self, operand: Operand, register: Hidden?) -> Int {
+  if operand is :number(number) { number } else { @input(register) }
+}
+
+fn Core.rename_next(edit self) {
+  for _ in 0..@config.width {
+    address = @next_address
+    if address >= @program.size or @is_waiting_for_branch { return }
+    if @slots.size == @config.window {
+      @stats.window_stalls += 1
+      return
+    }
+
+    decoded = @decoded[address]
+    entry = @renamer.rename(decoded.request) else {
+      @stats.register_stalls += 1
+      return
+    }
+
+    is_finished = decoded.handling != :execute
+    finishes_at = if is_finished { @stats.cycles } else { @schedule(entry, decoded.latency) }
+    @slots.push_back(Slot { address, finishes_at, is_finished })
+    @stats.renamed += 1
+    @next_address = if @program[address] is :jump(target) { target } else { address + 1 }
+    @is_waiting_for_branch = decoded.request.effect is :branch
+  }
+}
+
+// Returns the cycle in which the instruction that was just renamed will finish. That's already
+// known, since it waits only for its inputs, and they come from older instructions.
+fn Core.schedule(edit self, entry: Entry, latency: Size) -> Size {
+  var starts_at = @stats.cycles
+  if entry.left is some(register) { starts_at = max(starts_at, @cells[register].ready_at) }
+  if entry.right is some(register) { starts_at = max(starts_at, @cells[register].ready_at) }
+
+  finishes_at = starts_at + latency
+  if entry.history is :remap(remap) { @cells[remap.to].ready_at = finishes_at }
+  @calendar.add(finishes_at - @stats.cycles, @stats.retired + @slots.size)
+  finishes_at
+}

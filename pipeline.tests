@@ -1,0 +1,91 @@
+import ./assembler { assemble }
+
+// Returns a core that has run the program, whose lines may be separated by semicolons.
+fn finished(source: Str, config: Config = Config {}) -> Core {
+  var core = Core(assemble(source.replace(";", "\n")), config)
+  core.run(10_000)
+  expect core.is_done()
+  core
+}
+
+test "an empty program takes no cycles" { expect finished("").stats == Stats {} }
+
+test "an instruction is renamed, runs for its latency and then retires" {
+  expect finished("set r1, 6").stats.cycles == 3
+  expect finished("set r1, 6; mul r2, r1, r1").stats.cycles == 6
+  expect finished("set r1, 6; mul r2, r1, r1; div r3, r2, 4").stats.cycles == 18
+}
+
+test "instructions that only reuse a name don't wait for each other" {
+  expect finished("div r1, r0, 1; div r1, r0, 2; div r1, r0, 3").stats.cycles == 14
+}
+
+test "a chain of moves adds no time and takes no register" {
+  source = "mul r1, r0, 2; move r2, r1; move r3, r2; add r4, r3, 1"
+  core = finished(source)
+  expect core.stats.cycles == 6 and core.stats.moves_eliminated == 2
+  expect core.renamer.map == [0, 1, 1, 1, 2, 0, 0, 0]
+
+  plain = finished(source, Config { eliminates: false })
+  expect plain.stats.cycles == 8 and plain.stats.moves_eliminated == 0
+  expect plain.renamer.map == [0, 1, 2, 3, 4, 0, 0, 0]
+}
+
+test "zeroing doesn't wait for the value that it seems to read" {
+  var core = Core(assemble("div r1, r0, 0\nxor r1, r1, r1\nadd r2, r1, 5"))
+  core.run(1)
+  expect core.value_of(:r1) == 0 and core.value_of(:r2) is none
+  core.run(1)
+  expect core.value_of(:r2) == 5
+  core.run(100)
+  expect core.stats.zeroings_eliminated == 1
+}
+
+test "overwriting one of two names that share a value leaves the other" {
+  overwrite = each("set r1, 9", "zero r1", "add r1, r1, r2", "move r1, r3")
+  expect finished("set r1, 7; move r2, r1; {overwrite}").value_of(:r2) == 7
+}
+
+test "results stall when the registers run out, and copies don't" {
+  small = Config { registers: 10 }
+  slow = "div r1, r0, 1;"
+
+  // The tenth result is reached in cycle 3, and the first register comes free in cycle 14.
+  expect finished(slow + "set r1, 1;".repeat(9), small).stats.register_stalls == 11
+  expect finished(slow + "move r2, r1;".repeat(9), small).stats.register_stalls == 0
+}
+
+test "a full window is a different stall" {
+  stats = finished("div r1, r0, 1; zero r2; zero r3", Config { window: 2 }).stats
+  expect stats.window_stalls == 13 and stats.register_stalls == 0
+}
+
+test "the smallest core runs on when every name has a register of its own" {
+  fill = Name.all.map(name => "set {name.name}, 1;").join("")
+  core = finished(fill + "add r1, r1, r2;".repeat(20), Config { registers: 10 })
+  expect core.value_of(:r1) == 21
+}
+
+const fibonacci = """
+        set r2, 1
+        set r7, 20
+  top:  beq r7, 0, end
+        add r3, r1, r2
+        move r1, r2
+        move r2, r3
+        sub r7, r7, 1
+        jump top
+  end:
+  """
+
+test "a loop computes the twentieth Fibonacci number" {
+  core = finished(fibonacci, Config { registers: each(10, 32), width: each(1, 4) })
+  expect core.value_of(:r1) == 6765
+  expect core.stats.retired == 123 and core.stats.moves_eliminated == 40
+}
+
+test "a program that never ends runs for the cycles that it's given" {
+  var core = Core([:jump(0)])
+  core.run(50)
+  expect not core.is_done() and core.stats.cycles == 50
+}
