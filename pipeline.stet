@@ -1,5 +1,5 @@
 // The core: it renames instructions in order, runs each when its inputs are ready, and retires them
-// in order. There are always enough execution units.
+// in order. It guesses which way each branch goes. There are always enough execution units.
 
 import ./calendar { Calendar }
 import ./isa { Address, Instruction, Name, Operand }
@@ -11,6 +11,8 @@ pub type Positive = Size where it >= 1
 pub data Config {
   // The number of hidden registers, including the one that always holds zero.
   registers: RegisterCount = 32,
+  // The number of copies of the map that branches can hold at once.
+  checkpoints: Size = 4,
   // The most instructions that can be renamed and not yet retired.
   window: Positive = 32,
   // The most instructions that are renamed, retired or undone in a cycle.
@@ -29,6 +31,12 @@ pub data Stats {
   // These two count the cycles in which renaming stopped short.
   register_stalls: Size = 0,
   window_stalls: Size = 0,
+  // Each wrong branch is either a restore from a checkpoint or a backward walk.
+  restores: Size = 0,
+  walks: Size = 0,
+  walk_cycles: Size = 0,
+  // The instructions that were renamed after a wrong branch, and thrown away.
+  discarded: Size = 0,
 }
 
 // How the core deals with an instruction. Only the first needs an execution unit.
@@ -36,6 +44,10 @@ type Handling = execute | eliminate_move | eliminate_zeroing | follow_jump
 
 // What can be worked out about an instruction before the program runs.
 type Decoded { request: Request, handling: Handling, latency: Size = 1 }
+
+// While the map is being brought back, nothing is renamed. A walk holds the number of instructions
+// that it has yet to undo, which are the youngest in the window.
+type Recovery = idle | restored | walking(Size)
 
 // The progress of the instruction at the same position in the renamer's window.
 type Slot { address: Address, finishes_at: Size, is_finished: Bool }
@@ -54,7 +66,7 @@ pub type Core {
   // Each item is a position in the window plus stats.retired, which retirement doesn't change.
   calendar: Calendar = Calendar(),
   next_address: Address = 0,
-  is_waiting_for_branch: Bool = false,
+  recovery: Recovery = :idle,
 }
 
 // Returns a core that's about to run the program, with zero in every name.
@@ -63,7 +75,7 @@ pub fn Core.new(take program: List<Instruction>, config: Config = Config {}) -> 
     config,
     decoded: program.map(instruction => decode(instruction, config.eliminates)),
     program,
-    renamer: Renamer(config.registers, 0),
+    renamer: Renamer(config.registers, config.checkpoints),
     cells: List.filled(config.registers, Cell {}),
   }
 }
@@ -129,12 +141,21 @@ fn Core.run_cycle(edit self) {
   @calendar.advance()
   @retire_finished()
   @finish_due()
-  @rename_next()
+  match @recovery {
+    :idle => @rename_next()
+    :restored => @recovery = :idle
+    :walking(remaining) => @walk_back(remaining)
+  }
+}
+
+// Returns the number of instructions in the window that aren't waiting to be undone.
+fn Core.live_count(self) -> Size {
+  if @recovery is :walking(remaining) { @slots.size - remaining } else { @slots.size }
 }
 
 fn Core.retire_finished(edit self) {
   for _ in 0..@config.width {
-    if @slots.is_empty() or not @slots[0].is_finished { return }
+    if @live_count() == 0 or not @slots[0].is_finished { return }
     match @decoded[@slots[0].address].handling {
       :eliminate_move => @stats.moves_eliminated += 1
       :eliminate_zeroing => @stats.zeroings_eliminated += 1
@@ -148,6 +169,7 @@ fn Core.retire_finished(edit self) {
 }
 
 fn Core.finish_due(edit self) {
+  // A wrong branch takes younger instructions out of the list as this goes through it.
   var index = 0
   while @calendar.due(index) is some(item) {
     @execute(item - @stats.retired)
@@ -165,11 +187,8 @@ fn Core.execute(edit self, position: Size) {
     :compute(operation, _, _, right) =>
       operation.apply(@input(entry.left), @operand(right, entry.right))
     :branch(condition, _, right, target) => {
-      if condition.holds(@input(entry.left), @operand(right, entry.right)) {
-        @next_address = target
-      }
-
-      @is_waiting_for_branch = false
+      is_taken = condition.holds(@input(entry.left), @operand(right, entry.right))
+      @resolve(position, is_taken, target)
       return
     }
     :jump(_) => panic("a jump is followed when it's renamed")
@@ -187,10 +206,56 @@ fn Core.operand(self, operand: Operand, register: Hidden?) -> Int {
   if operand is :number(number) { number } else { @input(register) }
 }
 
+// A branch that goes backward is probably a loop's.
+fn is_guessed_taken(address: Address, target: Address) -> Bool { target <= address }
+
+fn Core.resolve(edit self, position: Size, is_taken: Bool, target: Address) {
+  address = @slots[position].address
+  if is_taken == is_guessed_taken(address, target) {
+    @renamer.confirm(position)
+    return
+  }
+
+  // This may interrupt the walk for a younger branch, whose instructions are already canceled.
+  for younger in reverse position + 1..@live_count() { @cancel(younger) }
+  @next_address = if is_taken { target } else { address + 1 }
+  if @renamer.restore(position) {
+    while @slots.size > position + 1 { @slots.pop_back() }
+    @recovery = :restored
+    @stats.restores += 1
+  } else {
+    @recovery = :walking(@slots.size - position - 1)
+    @stats.walks += 1
+  }
+}
+
+// Stops an instruction from ever running. The youngest has to be canceled first, since it's the
+// last in its cycle's list.
+fn Core.cancel(edit self, position: Size) {
+  @stats.discarded += 1
+  slot = @slots[position]
+  if slot.is_finished { return }
+  @calendar.cancel_last(slot.finishes_at - @stats.cycles)
+  if @renamer.window[position].history is :remap(remap) {
+    @cells[remap.to].ready_at = Size.largest()
+  }
+}
+
+fn Core.walk_back(edit self, remaining: Size) {
+  steps = min(remaining, @config.width)
+  for _ in 0..steps {
+    @slots.pop_back()
+    @renamer.undo()
+  }
+
+  @recovery = if steps == remaining { :idle } else { :walking(remaining - steps) }
+  @stats.walk_cycles += 1
+}
+
 fn Core.rename_next(edit self) {
   for _ in 0..@config.width {
     address = @next_address
-    if address >= @program.size or @is_waiting_for_branch { return }
+    if address >= @program.size { return }
     if @slots.size == @config.window {
       @stats.window_stalls += 1
       return
@@ -206,8 +271,11 @@ fn Core.rename_next(edit self) {
     finishes_at = if is_finished { @stats.cycles } else { @schedule(entry, decoded.latency) }
     @slots.push_back(Slot { address, finishes_at, is_finished })
     @stats.renamed += 1
-    @next_address = if @program[address] is :jump(target) { target } else { address + 1 }
-    @is_waiting_for_branch = decoded.request.effect is :branch
+    @next_address = match @program[address] {
+      :jump(target) => target
+      :branch(_, _, _, target) if is_guessed_taken(address, target) => target
+      else => address + 1
+    }
   }
 }
 

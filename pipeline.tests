@@ -84,6 +84,53 @@ test "a loop computes the twentieth Fibonacci number" {
   expect core.stats.retired == 123 and core.stats.moves_eliminated == 40
 }
 
+// The branch is taken, against the guess, but that isn't known until the division has finished.
+const late_branch = "set r1, 7; move r2, r1; div r3, r1, 1; bne r3, 0, end;"
+
+test "a checkpoint undoes a wrong path in one cycle, and a walk takes longer" {
+  source = late_branch + "zero r1; set r2, 1; move r4, r2;".repeat(4) + "end: add r5, r1, r2"
+  saving = finished(source, Config { checkpoints: 1 })
+  expect saving.stats.restores == 1 and saving.stats.walks == 0 and saving.stats.cycles == 18
+
+  walking = finished(source, Config { checkpoints: 0 })
+  expect walking.stats.restores == 0 and walking.stats.walks == 1
+  expect walking.stats.walk_cycles == 4 and walking.stats.cycles == 21
+
+  for core in [saving, walking] {
+    expect core.renamer.map[..5] == [0, 1, 1, 2, 0] and core.value_of(:r5) == 14
+    expect core.stats.discarded == 13  // The wrong path runs on through the last add.
+    expect core.stats.moves_eliminated == 1 and core.stats.zeroings_eliminated == 0
+  }
+}
+
+test "an older wrong branch takes over from a walk that has begun" {
+  // The second branch is found wrong three cycles before the first.
+  core = finished(
+    "div r1, r0, 0; add r2, r1, 0; add r2, r2, 0; add r2, r2, 0; bne r2, 0, end; bne r1, 0, other;"
+      + "set r3, 1;".repeat(20)
+      + "other: set r4, 1; end:",
+    Config { checkpoints: each(0, 1), width: 1 },
+  )
+
+  expect core.stats.restores == core.config.checkpoints
+  expect core.stats.restores + core.stats.walks == 2
+  expect core.renamer.map == [0, 1, 4, 0, 0, 0, 0, 0] and core.renamer.pool.free.size == 29
+}
+
+test "a result that was canceled never has a value, even while the walk has yet to reach it" {
+  var core = Core(
+    assemble("div r1, r0, 1\nbeq r1, 0, @99\nmul r2, r1, 1" + "\nzero r3".repeat(9)),
+    Config { checkpoints: 0, width: 1 },
+  )
+
+  core.run(4)
+  expect core.renamer.register_of(:r2) != 0
+  while core.renamer.register_of(:r2) != 0 {
+    expect core.value_of(:r2) is none
+    core.run(1)
+  }
+}
+
 test "a program that never ends runs for the cycles that it's given" {
   var core = Core([:jump(0)])
   core.run(50)
