@@ -2,6 +2,7 @@
 // in order. It guesses which way each branch goes. There are always enough execution units.
 
 import ./calendar { Calendar }
+import ./events { Action, Event }
 import ./isa { Address, Instruction, Name, Operand }
 import ./pool { Hidden, RegisterCount }
 import ./renaming { Entry, Renamer, Request }
@@ -50,10 +51,13 @@ type Decoded { request: Request, handling: Handling, latency: Size = 1 }
 type Recovery = idle | restored | walking(Size)
 
 // The progress of the instruction at the same position in the renamer's window.
-type Slot { address: Address, finishes_at: Size, is_finished: Bool }
+type Slot { id: Size, address: Address, finishes_at: Size, is_finished: Bool }
 
 // A hidden register's value, which isn't there until the cycle ready_at.
 type Cell { value: Int = 0, ready_at: Size = 0 }
+
+// The events of the current cycle, and the number of registers that were free after the last.
+type Recording { events: List<Event> = [], free_count: Size }
 
 pub type Core {
   pub readonly config: Config,
@@ -67,6 +71,7 @@ pub type Core {
   calendar: Calendar = Calendar(),
   next_address: Address = 0,
   recovery: Recovery = :idle,
+  recording: Recording? = none,
 }
 
 // Returns a core that's about to run the program, with zero in every name.
@@ -121,6 +126,11 @@ fn name_in(operand: Operand) -> Name? {
 // Says whether the program has ended, and all of its instructions have retired.
 pub fn Core.is_done(self) -> Bool { @next_address >= @program.size and @slots.is_empty() }
 
+pub fn Core.register_of(self, name: Name) -> Hidden { @renamer.register_of(name) }
+
+// Returns each hidden register's count of references. A register is free if its count is 0.
+pub fn Core.counts(self) -> [Int] { @renamer.pool.counts }
+
 // Returns the value in the register that a name has now, or none if it's yet to be computed.
 pub fn Core.value_of(self, name: Name) -> Int? {
   cell = @cells[@renamer.register_of(name)]
@@ -133,6 +143,33 @@ pub fn Core.run(edit self, cycles: Size) {
     if @is_done() { return }
     @run_cycle()
   }
+}
+
+// Runs one cycle, unless the program is done, and returns what happened in it.
+pub fn Core.step(edit self) -> List<Event> {
+  @recording = Recording { free_count: @renamer.pool.free.size }
+  @run(1)
+  (@recording.take() else panic("only step ends a recording")).events
+}
+
+// Records an action that has just been taken, if step was called.
+inline fn Core.note(edit self, id: Size, address: Address, action: Action) {
+  edit recording = @recording else return
+
+  // No action both frees and allocates, so what this one freed is at the back of the queue.
+  free = @renamer.pool.free
+  var freed = List<Hidden>()
+  for index in recording.free_count..free.size { freed.push(free[index]) }
+  recording.free_count = free.size
+  recording.events.push(Event {
+    cycle: @stats.cycles,
+    id,
+    address,
+    action,
+    map: @renamer.map,
+    freed,
+    free_count: free.size,
+  })
 }
 
 // The stages run last to first, so that an instruction passes through at most one in a cycle.
@@ -156,7 +193,9 @@ fn Core.live_count(self) -> Size {
 fn Core.retire_finished(edit self) {
   for _ in 0..@config.width {
     if @live_count() == 0 or not @slots[0].is_finished { return }
-    match @decoded[@slots[0].address].handling {
+    slot = @slots[0]
+    history = @renamer.window[0].history
+    match @decoded[slot.address].handling {
       :eliminate_move => @stats.moves_eliminated += 1
       :eliminate_zeroing => @stats.zeroings_eliminated += 1
       :execute | :follow_jump => {}
@@ -165,6 +204,8 @@ fn Core.retire_finished(edit self) {
     @slots.pop_front()
     @renamer.retire()
     @stats.retired += 1
+    value = if history is :remap(remap) { @cells[remap.to].value } else { none }
+    @note(slot.id, slot.address, :retired(value))
   }
 }
 
@@ -180,7 +221,8 @@ fn Core.finish_due(edit self) {
 fn Core.execute(edit self, position: Size) {
   entry = @renamer.window[position]
   @slots[position].is_finished = true
-  value = match @program[@slots[position].address] {
+  slot = @slots[position]
+  value = match @program[slot.address] {
     :set(_, number) => number
     :zero(_) => 0
     :move(_, _) => @input(entry.left)
@@ -196,6 +238,7 @@ fn Core.execute(edit self, position: Size) {
 
   :remap(remap) = entry.history else panic("a result is given a register when it's renamed")
   @cells[remap.to].value = value
+  @note(slot.id, slot.address, :computed(remap.to, value))
 }
 
 fn Core.input(self, register: Hidden?) -> Int {
@@ -210,22 +253,26 @@ fn Core.operand(self, operand: Operand, register: Hidden?) -> Int {
 fn is_guessed_taken(address: Address, target: Address) -> Bool { target <= address }
 
 fn Core.resolve(edit self, position: Size, is_taken: Bool, target: Address) {
-  address = @slots[position].address
+  Slot { id, address, .. } = @slots[position]
   if is_taken == is_guessed_taken(address, target) {
     @renamer.confirm(position)
+    @note(id, address, :confirmed)
     return
   }
 
   // This may interrupt the walk for a younger branch, whose instructions are already canceled.
   for younger in reverse position + 1..@live_count() { @cancel(younger) }
   @next_address = if is_taken { target } else { address + 1 }
+  wrong_count = @slots.size - position - 1
   if @renamer.restore(position) {
     while @slots.size > position + 1 { @slots.pop_back() }
     @recovery = :restored
     @stats.restores += 1
+    @note(id, address, :restored(wrong_count))
   } else {
-    @recovery = :walking(@slots.size - position - 1)
+    @recovery = :walking(wrong_count)
     @stats.walks += 1
+    @note(id, address, :began_walk(wrong_count))
   }
 }
 
@@ -244,8 +291,9 @@ fn Core.cancel(edit self, position: Size) {
 fn Core.walk_back(edit self, remaining: Size) {
   steps = min(remaining, @config.width)
   for _ in 0..steps {
-    @slots.pop_back()
+    slot = @slots.pop_back() else panic("a walk's instructions are in the window")
     @renamer.undo()
+    @note(slot.id, slot.address, :undone)
   }
 
   @recovery = if steps == remaining { :idle } else { :walking(remaining - steps) }
@@ -254,23 +302,28 @@ fn Core.walk_back(edit self, remaining: Size) {
 
 fn Core.rename_next(edit self) {
   for _ in 0..@config.width {
+    id = @stats.renamed
     address = @next_address
     if address >= @program.size { return }
     if @slots.size == @config.window {
       @stats.window_stalls += 1
+      @note(id, address, :window_full)
       return
     }
 
     decoded = @decoded[address]
     entry = @renamer.rename(decoded.request) else {
       @stats.register_stalls += 1
+      @note(id, address, :out_of_registers)
       return
     }
 
     is_finished = decoded.handling != :execute
     finishes_at = if is_finished { @stats.cycles } else { @schedule(entry, decoded.latency) }
-    @slots.push_back(Slot { address, finishes_at, is_finished })
+    @slots.push_back(Slot { id, address, finishes_at, is_finished })
     @stats.renamed += 1
+    is_eliminated = decoded.handling is :eliminate_move | :eliminate_zeroing
+    @note(id, address, if is_eliminated { :eliminated(entry) } else { :renamed(entry) })
     @next_address = match @program[address] {
       :jump(target) => target
       :branch(_, _, _, target) if is_guessed_taken(address, target) => target

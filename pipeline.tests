@@ -1,4 +1,5 @@
 import ./assembler { assemble }
+import ./renaming { Remap }
 
 // Returns a core that has run the program, whose lines may be separated by semicolons.
 fn finished(source: Str, config: Config = Config {}) -> Core {
@@ -124,11 +125,48 @@ test "a result that was canceled never has a value, even while the walk has yet 
   )
 
   core.run(4)
-  expect core.renamer.register_of(:r2) != 0
-  while core.renamer.register_of(:r2) != 0 {
+  expect core.register_of(:r2) != 0
+  while core.register_of(:r2) != 0 {
     expect core.value_of(:r2) is none
     core.run(1)
   }
+}
+
+fn Core.all_events(edit self) -> List<Event> {
+  var events = List<Event>()
+  while not @is_done() { events.append(@step()) }
+  events
+}
+
+test "events follow a shared register from its allocation to its release" {
+  var core = Core(assemble("set r1, 7\nmove r2, r1\nzero r1\nzero r2"))
+  events = core.all_events()
+  expect events.map(event => (event.cycle, event.id, event.action)) == [
+    (1, 0, :renamed(remapping(:r1, 0, 1))),
+    (1, 1, :eliminated(remapping(:r2, 0, 1))),
+    (1, 2, :eliminated(remapping(:r1, 1, 0))),
+    (1, 3, :eliminated(remapping(:r2, 1, 0))),
+    (2, 0, :computed(1, 7)),
+    (3, 0, :retired(7)),
+    (3, 1, :retired(7)),
+    (3, 2, :retired(0)),
+    (3, 3, :retired(0)),
+  ]
+
+  expect events[1].map == [0, 1, 1, 0, 0, 0, 0, 0] and events[1].free_count == 30
+  expect events[..8].all(event => event.freed.is_empty()) and events[8].freed == [1]
+  expect core.step().is_empty() and core.stats.cycles == 3
+}
+
+fn remapping(name: Name, from: Hidden, to: Hidden) -> Entry {
+  Entry { left: none, right: none, history: :remap(Remap { name, from, to }) }
+}
+
+test "a walk reports each instruction that it undoes, youngest first" {
+  var core = Core(assemble("beq r0, 0, @3\nset r1, 1\nset r1, 2"), Config { checkpoints: 0 })
+  _ = core.step()
+  expect core.step().map(event => (event.id, event.action, event.map[1], event.freed))
+    == [(0, :began_walk(2), 2, []), (2, :undone, 1, [2]), (1, :undone, 0, [1])]
 }
 
 test "a program that never ends runs for the cycles that it's given" {
