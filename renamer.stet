@@ -25,7 +25,8 @@ pub type Mistake = assembler.Mistake
 
 pub type Config = pipeline.Config
 pub type RegisterCount = pool.RegisterCount
-pub type Positive = pipeline.Positive
+pub type WindowSize = pipeline.WindowSize
+pub type Width = pipeline.Width
 pub type Core = pipeline.Core
 
 pub type Report = report.Report
@@ -38,27 +39,28 @@ pub type Entry = renaming.Entry
 pub type History = renaming.History
 pub type Remap = renaming.Remap
 
-pub data StillRunning { max_cycles: Size }
+pub data TooLong { max_events: Size }
 
-pub StillRunning is Shown {
+pub TooLong is Shown {
   fn text(self) -> Text {
-    "the program was still running at max_cycles, which is {@max_cycles}"
+    "the run has more events than max_events, which is {@max_events}"
   }
 }
 
 // Reads a program from assembly text, which README.md describes.
 pub fn assemble(source: Str) -> List<Instruction> fails AssemblyError { assembler.assemble(source) }
 
-// Runs a program to its end, and returns all that happened. Every event is kept, so max_cycles is
+// Runs a program to its end, and returns all that happened. Every event is kept, so max_events is
 // what stops an endless loop from filling the memory.
-pub fn run(program: [Instruction], config: Config = Config {}, max_cycles: Size = 100_000) -> Report
-    fails StillRunning {
+pub fn run(
+  program: [Instruction],
+  config: Config = Config {},
+  max_events: Size = 1_000_000,
+) -> Report fails TooLong {
   var core = Core(program, config), log = List<Event>()
   while not core.is_done() {
-    decreases max_cycles - core.stats.cycles
-
-    if core.stats.cycles >= max_cycles { fail StillRunning { max_cycles } }
     log.append(core.step())
+    if log.size > max_events { fail TooLong { max_events } }
   }
 
   values = Name.all.map(name => core.value_of(name) else panic("every result has retired"))

@@ -4,9 +4,14 @@ test "a run returns its values, its events and its totals" {
   expect result.events.size == 8 and result.stats.moves_eliminated == 1
 }
 
-test "a run may use all of max_cycles, and no more" {
-  expect run([:set(:r1, 1)], max_cycles: 3).stats.cycles == 3
-  expect run([:set(:r1, 1)], max_cycles: 2) fails StillRunning { max_cycles: 2 }
+test "a run may use all of max_events, and no more" {
+  expect run([:set(:r1, 1)], max_events: 3).events.size == 3
+  expect run([:set(:r1, 1)], max_events: 2) fails TooLong { max_events: 2 }
+}
+
+test "an endless loop is stopped, however large the core" {
+  config = Config { registers: 1 << 16, window: Size.largest(), width: 64 }
+  expect run([:jump(0)], config, max_events: 1000) fails TooLong { max_events: 1000 }
 }
 
 test "the timeline shows the map where it changes, and a long stall once" {
