@@ -1,0 +1,227 @@
+// A slow, plain core to compare the real one with. It has no counts, free list or calendar, and it
+// never reuses a register: each result gets a new tag, and it searches for whatever it needs.
+
+import renamer { Config, Instruction, Name, Operand, Stats }
+
+// An index into Model.values. Tag 0 is the zero register.
+pub type Tag = Int
+
+type InFlight {
+  address: Int,
+  inputs: List<Tag>,
+  // The tags that it displaced from the map and put in it, or nothing if it writes no name.
+  outputs: List<Tag> = [],
+  map_before: List<Tag>,
+  has_checkpoint: Bool = false,
+  is_eliminated: Bool = false,
+  cycles_left: Int = 1,
+  is_canceled: Bool = false,
+}
+
+pub type Model {
+  program: List<Instruction>,
+  config: Config,
+  pub stats: Stats = Stats {},
+  pub map: List<Tag> = List.filled(8, 0),
+  pub values: List<Int?> = [0],
+  window: List<InFlight> = [],
+  next_address: Int = 0,
+}
+
+pub fn Model.new(take program: List<Instruction>, config: Config) -> Model {
+  Model { program, config }
+}
+
+pub fn Model.is_done(self) -> Bool { @next_address >= @program.size and @window.is_empty() }
+
+pub fn Model.references(self) -> List<Tag> {
+  var tags = @map + [0]
+  for held in @window {
+    tags += held.inputs + held.outputs
+    if held.has_checkpoint { tags += held.map_before }
+  }
+
+  tags
+}
+
+pub fn Model.step(edit self) {
+  @stats.cycles += 1
+  for _ in 0..@config.width { @retire() }
+  was_walking = @window.any(held => held.is_canceled)
+  recovery = @execute()
+  if recovery == :restored { return }
+  if recovery == :walking or was_walking { return @walk() }
+  for _ in 0..@config.width {
+    if not @rename() { return }
+  }
+}
+
+fn Model.retire(edit self) {
+  oldest = @window.first() else return
+  if oldest.cycles_left > 0 or oldest.is_canceled { return }
+  if oldest.is_eliminated and @program[oldest.address] is :move(_, _) {
+    @stats.moves_eliminated += 1
+  } else if oldest.is_eliminated {
+    @stats.zeroings_eliminated += 1
+  }
+
+  @stats.retired += 1
+  _ = @window.remove(0)
+}
+
+type Recovery = unneeded | restored | walking
+
+// Gives a cycle of work to each instruction whose inputs were ready when the cycle began.
+fn Model.execute(edit self) -> Recovery {
+  ready = copy @values
+  for position in 0..@window.size {
+    held = @window[position]
+    inputs = held.inputs.filter_map(tag => ready[tag])
+    if held.is_canceled or held.cycles_left == 0 or inputs.size < held.inputs.size { continue }
+    @window[position].cycles_left -= 1
+    if held.cycles_left > 1 { continue }
+
+    instruction = @program[held.address]
+    if instruction is not :branch(_, _, _, target) {
+      @values[held.outputs[1]] = result_of(instruction, inputs)
+      continue
+    }
+
+    @window[position].has_checkpoint = false
+    if is_taken(instruction, inputs) == (target <= held.address) { continue }
+    @next_address = if is_taken(instruction, inputs) { target } else { held.address + 1 }
+    for edit younger in @window[position + 1..] {
+      if not younger.is_canceled { @stats.discarded += 1 }
+      younger.is_canceled = true
+    }
+
+    if not held.has_checkpoint {
+      @stats.walks += 1
+      return :walking
+    }
+
+    @stats.restores += 1
+    @window.truncate(position + 1)
+    @map = held.map_before
+    return :restored
+  }
+
+  :unneeded
+}
+
+fn Model.walk(edit self) {
+  @stats.walk_cycles += 1
+  for _ in 0..@config.width {
+    if @window.last() is some(youngest) and youngest.is_canceled {
+      @map = youngest.map_before
+      _ = @window.pop()
+    }
+  }
+}
+
+// Returns false if nothing more can be renamed in this cycle.
+fn Model.rename(edit self) -> Bool {
+  address = @next_address
+  instruction = @program.get(address) else return false
+  if @window.size >= @config.window {
+    @stats.window_stalls += 1
+    return false
+  }
+
+  inputs = names_read(instruction).map(name => @map[Int(name)])
+  var held = InFlight { address, inputs, map_before: @map }
+  if name_written(instruction) is some(name) {
+    var tag = @values.size
+    if @config.eliminates and (is_zeroing(instruction) or instruction is :move(_, _)) {
+      tag = if is_zeroing(instruction) { 0 } else { inputs[0] }
+      held = InFlight { ..held, inputs: [], cycles_left: 0, is_eliminated: true }
+    } else if Set.of(@references()).size == @config.registers {
+      @stats.register_stalls += 1
+      return false
+    } else {
+      @values.push(none)
+    }
+
+    held.outputs = [@map[Int(name)], tag]
+    @map[Int(name)] = tag
+  }
+
+  @next_address += 1
+  match instruction {
+    :compute(:mul, _, _, _) => held.cycles_left = 3
+    :compute(:div | :rem, _, _, _) => held.cycles_left = 12
+    :branch(_, _, _, target) => {
+      held.has_checkpoint = @window.count(other => other.has_checkpoint) < @config.checkpoints
+      if target <= address { @next_address = target }
+    }
+    :jump(target) => {
+      held.cycles_left = 0
+      @next_address = target
+    }
+    else => {}
+  }
+
+  @window.push(held)
+  @stats.renamed += 1
+  true
+}
+
+// Runs a program one instruction at a time, with no renaming at all.
+pub type Interpreter { pub values: List<Int> = List.filled(8, 0), pub address: Int = 0 }
+
+pub fn Interpreter.new() -> Interpreter { Interpreter {} }
+
+// Returns the value that the instruction wrote, if it wrote one.
+pub fn Interpreter.step(edit self, program: [Instruction]) -> Int? {
+  instruction = program[@address]
+  inputs = names_read(instruction).map(name => @values[Int(name)])
+  @address = match instruction {
+    :jump(target) => target
+    :branch(_, _, _, target) if is_taken(instruction, inputs) => target
+    else => @address + 1
+  }
+
+  name = try name_written(instruction)
+  @values[Int(name)] = result_of(instruction, inputs)
+  @values[Int(name)]
+}
+
+fn names_read(instruction: Instruction) -> List<Name> {
+  match instruction {
+    :compute(_, _, left, :register(right)) | :branch(_, left, :register(right), _) => [left, right]
+    :compute(_, _, left, _) | :branch(_, left, _, _) | :move(_, left) => [left]
+    else => []
+  }
+}
+
+fn name_written(instruction: Instruction) -> Name? {
+  match instruction {
+    :set(name, _) | :zero(name) | :move(name, _) | :compute(_, name, _, _) => name
+    else => none
+  }
+}
+
+fn is_zeroing(instruction: Instruction) -> Bool {
+  names = names_read(instruction)
+  instruction is :zero(_) | :set(_, 0)
+    or (instruction is :compute(:xor | :sub, _, _, _) and names.size == 2 and names[0] == names[1])
+}
+
+// The arithmetic itself is the package's, which isa.tests checks.
+fn result_of(instruction: Instruction, inputs: [Int]) -> Int {
+  match instruction {
+    :set(_, number) => number
+    :move(_, _) => inputs[0]
+    :compute(operation, _, _, right) => operation.apply(inputs[0], second(right, inputs))
+    else => 0
+  }
+}
+
+fn is_taken(instruction: Instruction, inputs: [Int]) -> Bool {
+  instruction is :branch(condition, _, right, _)
+    and condition.holds(inputs[0], second(right, inputs))
+}
+
+fn second(operand: Operand, inputs: [Int]) -> Int {
+  if operand is :number(number) { number } else { inputs[1] }
+}
