@@ -1,8 +1,10 @@
 // The register map, and the window of instructions that have been renamed but haven't retired.
 // Every change to a register's count is made here. Nothing here knows about values or time.
 
+must only panic explicitly
+
 import ./isa { Name, name_count }
-import ./pool { Hidden, Pool, RegisterCount, zero_register }
+import ./pool { Hidden, Pool, RegisterCount, occurrences, zero_register }
 
 // The hidden register for each name, indexed by Int(name).
 pub type RegisterMap = [Hidden; name_count]
@@ -33,6 +35,13 @@ pub type Renamer {
   pub readonly checkpoint_limit: Size,
   pub readonly checkpoints_in_use: Size = 0,
 }
+  // Every count is exact.
+  claim every register: Hidden {
+    @pool.count_of(register) == references(@map, @window.items(), register)
+  }
+
+  claim @checkpoints_in_use == @window.items().count(entry => entry.history is :checkpoint(_))
+  claim @checkpoints_in_use <= @checkpoint_limit
 
 // Every name starts out sharing the zero register.
 pub fn Renamer.new(registers: RegisterCount, checkpoint_limit: Size) -> Renamer {
@@ -49,6 +58,13 @@ pub fn Renamer.register_of(self, name: Name) -> Hidden { @map[Int(name)] }
 // Adds an instruction to the window. If it needs a fresh register and none is free, this changes
 // nothing and returns none.
 pub fn Renamer.rename(edit self, request: Request) -> Entry? {
+  claim (result is none) == (request.effect is :write(_, :fresh) and (old @pool).free.is_empty())
+
+  // A fresh register isn't one that a name, an instruction or a checkpoint still needs.
+  claim if result is not none and request.effect is :write(name, :fresh) {
+    not (old self).needs(@map[Int(name)])
+  }
+
   // The inputs are looked up first, since an instruction may overwrite one of them.
   var entry = Entry {
     left: request.left.map(name => @register_of(name)),
@@ -103,15 +119,32 @@ pub fn Renamer.restore(edit self, position: Size) -> Bool {
 
   :checkpoint(saved) = @window[position].history else return false
   while @window.size > position + 1 {
+    invariant position < @window.size and @window.items() == (old @window).items()[..@window.size]
+    invariant @checkpoints_in_use == @window.items().count(entry => entry.history is :checkpoint(_))
+    invariant every register: Hidden {
+      @pool.count_of(register) == references(@map, @window.items(), register)
+    }
+
     release_entry(edit @pool, edit @checkpoints_in_use, @window[@window.size - 1])
     @window.pop_back()
   }
+
+  spec kept = @window.items()
+  prove kept[position].history == :checkpoint(saved)
 
   // The checkpoint's references pass to the map.
   release_map(edit @pool, @map)
   @map = saved
   @checkpoints_in_use -= 1
   @window[position].history = :nothing
+  prove @window.items() == kept.with_item_at(position, @window[position])
+  prove every register: Hidden {
+    @window.items().sum(entry => entry.references(register))
+      == kept.sum(entry => entry.references(register)) - occurrences(saved, register)
+  } by {
+    sum_with(kept, position, @window[position], entry => entry.references(register))
+  }
+
   true
 }
 
@@ -132,6 +165,22 @@ pub fn Renamer.undo(edit self) {
 
 // Returns the register that a placement asks for, with one more reference than it had.
 fn place(edit pool: Pool, map: RegisterMap, placement: Placement) -> Hidden? {
+  proved require pool.count_of(zero_register) > 0
+  proved require every register in map { pool.count_of(register) > 0 }
+  claim (result is none) == (placement is :fresh and (old pool).free.is_empty())
+  claim if result is none { identical(pool, old pool) }
+  claim if result is some(register) {
+    match placement {
+      :fresh => (old pool).count_of(register) == 0
+      :shared_with(source) => register == map[Int(source)]
+      :zero => register == zero_register
+    }
+  }
+
+  claim every other: Hidden {
+    pool.count_of(other) == (old pool).count_of(other) + Int(result == other)
+  }
+
   register = match placement {
     :fresh => return pool.allocate()
     :shared_with(source) => map[Int(source)]
@@ -143,6 +192,13 @@ fn place(edit pool: Pool, map: RegisterMap, placement: Placement) -> Hidden? {
 }
 
 fn release_entry(edit pool: Pool, edit checkpoints_in_use: Size, entry: Entry) {
+  proved require every register: Hidden { pool.count_of(register) >= entry.references(register) }
+  proved require checkpoints_in_use >= Int(entry.history is :checkpoint(_))
+  claim checkpoints_in_use == old checkpoints_in_use - Int(entry.history is :checkpoint(_))
+  claim every register: Hidden {
+    pool.count_of(register) == (old pool).count_of(register) - entry.references(register)
+  }
+
   if entry.left is some(register) { pool.release(register) }
   if entry.right is some(register) { pool.release(register) }
   match entry.history {
@@ -159,9 +215,66 @@ fn release_entry(edit pool: Pool, edit checkpoints_in_use: Size, entry: Entry) {
 }
 
 fn hold_map(edit pool: Pool, map: RegisterMap) {
-  for register in map { pool.hold(register) }
+  proved require every register in map { pool.count_of(register) > 0 }
+  claim every other: Hidden {
+    pool.count_of(other) == (old pool).count_of(other) + occurrences(map, other)
+  }
+
+  for index, register in map {
+    invariant every other: Hidden {
+      pool.count_of(other) == (old pool).count_of(other) + occurrences(map[..index], other)
+    }
+
+    pool.hold(register)
+  }
 }
 
 fn release_map(edit pool: Pool, map: RegisterMap) {
-  for register in map { pool.release(register) }
+  proved require every other: Hidden { pool.count_of(other) >= occurrences(map, other) }
+  claim every other: Hidden {
+    pool.count_of(other) == (old pool).count_of(other) - occurrences(map, other)
+  }
+
+  for index, register in map {
+    invariant every other: Hidden {
+      pool.count_of(other) == (old pool).count_of(other) - occurrences(map[..index], other)
+    }
+
+    pool.release(register)
+  }
+}
+
+// The claims above are written in terms of these definitions, which are never compiled.
+
+// The number of places that refer to a register. The core itself refers to the zero register.
+spec fn references(map: RegisterMap, window: [Entry], register: Hidden) -> Int {
+  Int(register == zero_register)
+    + occurrences(map, register)
+    + window.sum(entry => entry.references(register))
+}
+
+spec fn Entry.references(self, register: Hidden) -> Int {
+  claim result >= 0
+
+  in_history = match @history {
+    :remap(remap) => Int(remap.from == register) + Int(remap.to == register)
+    :checkpoint(saved) => occurrences(saved, register)
+    :nothing => 0
+  }
+
+  Int(@left == register) + Int(@right == register) + in_history
+}
+
+// Says who would be harmed if a register were reused, without going by any count.
+pub spec fn Renamer.needs(self, register: Hidden) -> Bool {
+  register == zero_register
+    or @map.has(register)
+    or any entry in @window.items() { entry.needs(register) }
+}
+
+spec fn Entry.needs(self, register: Hidden) -> Bool {
+  @left == register
+    or @right == register
+    or (@history is :remap(remap) and (remap.from == register or remap.to == register))
+    or (@history is :checkpoint(saved) and saved.has(register))
 }
