@@ -34,6 +34,8 @@ pub type Renamer {
   pub readonly pool: Pool,
   pub readonly checkpoint_limit: Size,
   pub readonly checkpoints_in_use: Size = 0,
+  // The map as it was before the window's oldest instruction, and then after each of them.
+  maps: ProofOnly<List<RegisterMap>>,
 }
   // Every count is exact.
   claim every register: Hidden {
@@ -43,6 +45,12 @@ pub type Renamer {
   claim @checkpoints_in_use == @window.items().count(entry => entry.history is :checkpoint(_))
   claim @checkpoints_in_use <= @checkpoint_limit
 
+  // What the window keeps is enough to get back to any of those maps.
+  claim @maps.size == @window.size + 1 and @maps[@window.size] == @map
+  claim every position in 0..@window.size {
+    @window.items()[position].history.links(@maps[position], @maps[position + 1])
+  }
+
 // Every name starts out sharing the zero register.
 pub fn Renamer.new(registers: RegisterCount, checkpoint_limit: Size) -> Renamer {
   Renamer {
@@ -50,6 +58,7 @@ pub fn Renamer.new(registers: RegisterCount, checkpoint_limit: Size) -> Renamer 
     window: Deque(),
     pool: Pool(registers, zero_references: name_count + 1),
     checkpoint_limit,
+    maps: proof_only([[zero_register; name_count]]),
   }
 }
 
@@ -60,10 +69,32 @@ pub fn Renamer.register_of(self, name: Name) -> Hidden { @map[Int(name)] }
 pub fn Renamer.rename(edit self, request: Request) -> Entry? {
   claim (result is none) == (request.effect is :write(_, :fresh) and (old @pool).free.is_empty())
 
+  claim if result is some(entry) {
+    @window.items() == (old @window).items() + [entry] and @maps == old @maps + [@map]
+  } else {
+    identical(self, old self)
+  }
+
+  // A copy shares its source's register, and only the name that's written changes.
+  claim if result is not none and request.effect is :write(name, :shared_with(source)) {
+    @register_of(name) == (old self).register_of(source)
+  }
+
+  claim if result is not none and request.effect is :write(name, :zero) {
+    @register_of(name) == zero_register
+  }
+
+  claim every other: Name {
+    (request.effect is :write(name, _) and name == other)
+      or @register_of(other) == (old self).register_of(other)
+  }
+
   // A fresh register isn't one that a name, an instruction or a checkpoint still needs.
   claim if result is not none and request.effect is :write(name, :fresh) {
     not (old self).needs(@map[Int(name)])
   }
+
+  proof needs_are_counted(self)
 
   // The inputs are looked up first, since an instruction may overwrite one of them.
   var entry = Entry {
@@ -91,31 +122,44 @@ pub fn Renamer.rename(edit self, request: Request) -> Entry? {
   if entry.left is some(register) { @pool.hold(register) }
   if entry.right is some(register) { @pool.hold(register) }
   @window.push_back(entry)
+  @maps = proof_only(@maps + [@map])
   entry
 }
 
 // Removes the oldest instruction, whose change to the map is now final.
 pub fn Renamer.retire(edit self) {
   require not @window.is_empty()
+  claim @map == old @map and @maps == (old @maps)[1..]
+  claim @window.items() == (old @window).items()[1..]
 
   release_entry(edit @pool, edit @checkpoints_in_use, @window[0])
   @window.pop_front()
+  @maps = proof_only(@maps[1..])
 }
 
 // Gives up the checkpoint, if it has one, of a branch that went the way that was guessed.
 pub fn Renamer.confirm(edit self, position: Size) {
   require position < @window.size
+  claim @map == old @map and @maps == old @maps
 
   :checkpoint(saved) = @window[position].history else return
+  spec kept = @window.items()
   release_map(edit @pool, saved)
   @checkpoints_in_use -= 1
   @window[position].history = :nothing
+  proof checkpoint_is_dropped(kept, @window.items(), position)
 }
 
 // Brings back the map that a wrong branch saved, and removes every instruction after the branch.
 // If the branch has no checkpoint, this changes nothing and returns false.
 pub fn Renamer.restore(edit self, position: Size) -> Bool {
   require position < @window.size
+  claim result == ((old @window)[position].history is :checkpoint(_))
+  claim if result {
+    @map == (old @maps)[position] and @maps == (old @maps)[..position + 2]
+  } else {
+    identical(self, old self)
+  }
 
   :checkpoint(saved) = @window[position].history else return false
   while @window.size > position + 1 {
@@ -135,22 +179,17 @@ pub fn Renamer.restore(edit self, position: Size) -> Bool {
   // The checkpoint's references pass to the map.
   release_map(edit @pool, @map)
   @map = saved
+  @maps = proof_only(@maps[..position + 2])
   @checkpoints_in_use -= 1
   @window[position].history = :nothing
-  prove @window.items() == kept.with_item_at(position, @window[position])
-  prove every register: Hidden {
-    @window.items().sum(entry => entry.references(register))
-      == kept.sum(entry => entry.references(register)) - occurrences(saved, register)
-  } by {
-    sum_with(kept, position, @window[position], entry => entry.references(register))
-  }
-
+  proof checkpoint_is_dropped(kept, @window.items(), position)
   true
 }
 
 // Takes one step of a backward walk, by undoing the youngest instruction and removing it.
 pub fn Renamer.undo(edit self) {
   require not @window.is_empty()
+  claim @map == (old @maps)[@window.size] and @maps == (old @maps)[..old @window.size]
 
   entry = @window[@window.size - 1]
   if entry.history is :remap(remap) {
@@ -161,6 +200,7 @@ pub fn Renamer.undo(edit self) {
 
   release_entry(edit @pool, edit @checkpoints_in_use, entry)
   @window.pop_back()
+  @maps = proof_only(@maps[..@maps.size - 1])
 }
 
 // Returns the register that a placement asks for, with one more reference than it had.
@@ -265,6 +305,21 @@ spec fn Entry.references(self, register: Hidden) -> Int {
   Int(@left == register) + Int(@right == register) + in_history
 }
 
+// Whether this is a true record of how one map became the next.
+spec fn History.links(self, before: RegisterMap, after: RegisterMap) -> Bool {
+  match self {
+    :remap(remap) => every at in 0..name_count {
+      if at == Int(remap.name) {
+        before[at] == remap.from and after[at] == remap.to
+      } else {
+        after[at] == before[at]
+      }
+    }
+    :checkpoint(saved) => saved == before and after == before
+    :nothing => after == before
+  }
+}
+
 // Says who would be harmed if a register were reused, without going by any count.
 pub spec fn Renamer.needs(self, register: Hidden) -> Bool {
   register == zero_register
@@ -277,4 +332,27 @@ spec fn Entry.needs(self, register: Hidden) -> Bool {
     or @right == register
     or (@history is :remap(remap) and (remap.from == register or remap.to == register))
     or (@history is :checkpoint(saved) and saved.has(register))
+}
+
+proof fn needs_are_counted(renamer: Renamer) {
+  claim every register: Hidden {
+    renamer.needs(register) == (renamer.pool.count_of(register) > 0)
+  }
+}
+
+// Says how the window's totals change when one branch gives up its checkpoint.
+proof fn checkpoint_is_dropped(before: [Entry], after: [Entry], position: Int) {
+  require 0 <= position < before.size and before[position].history is :checkpoint(_)
+  require after == before.with_item_at(position, Entry { ..before[position], history: :nothing })
+  claim after.count(entry => entry.history is :checkpoint(_))
+    == before.count(entry => entry.history is :checkpoint(_)) - 1
+
+  claim every register: Hidden {
+    after.sum(entry => entry.references(register))
+      == before.sum(entry => entry.references(register))
+        - before[position].references(register)
+        + after[position].references(register)
+  } by {
+    sum_with(before, position, after[position], entry => entry.references(register))
+  }
 }

@@ -26,7 +26,7 @@ test "copying a name to itself changes nothing" {
   renamer.complete(write(:r1, :fresh))
   before = renamer
   renamer.complete(write(:r1, :shared_with(:r1)))
-  expect renamer == before
+  expect renamer.map == before.map and renamer.pool == before.pool
 }
 
 test "an instruction reads the register that its own result displaces" {
@@ -42,7 +42,10 @@ test "with no register free, a result has to wait but a copy or a zeroing doesn'
   var renamer = Renamer(10, 2)
   for _ in 0..9 { expect renamer.rename(write(:r1, :fresh)) is not none }
   before = renamer
-  expect renamer.rename(write(:r2, :fresh)) is none and renamer == before
+  expect renamer.rename(write(:r2, :fresh)) is none
+  expect renamer.map == before.map
+    and renamer.pool == before.pool
+    and renamer.window == before.window
   expect renamer.rename(write(:r2, each(:shared_with(:r1), :zero))) is not none
 }
 
