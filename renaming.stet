@@ -44,6 +44,7 @@ pub type Renamer {
 
   claim @checkpoints_in_use == @window.items().count(entry => entry.history is :checkpoint(_))
   claim @checkpoints_in_use <= @checkpoint_limit
+  claim every method { @checkpoint_limit == old @checkpoint_limit }
 
   // What the window keeps is enough to get back to any of those maps.
   claim @maps.size == @window.size + 1 and @maps[@window.size] == @map
@@ -53,6 +54,8 @@ pub type Renamer {
 
 // Every name starts out sharing the zero register.
 pub fn Renamer.new(registers: RegisterCount, checkpoint_limit: Size) -> Renamer {
+  claim result.pool.counts.size == registers and result.checkpoint_limit == checkpoint_limit
+
   Renamer {
     map: [zero_register; name_count],
     window: Deque(),
@@ -75,6 +78,23 @@ pub fn Renamer.rename(edit self, request: Request) -> Entry? {
     identical(self, old self)
   }
 
+  // The entry lists the registers that the instruction reads and writes, and so keeps them in use.
+  claim if result is some(entry) {
+    entry.left == request.left.map(name => (old self).register_of(name))
+      and entry.right == request.right.map(name => (old self).register_of(name))
+  }
+
+  claim if result is some(entry) {
+    match request.effect {
+      :write(name, _) => entry.history is :remap(remap) and remap.to == @register_of(name)
+      :branch => (entry.history is :checkpoint(_)) == (old @checkpoints_in_use < @checkpoint_limit)
+      :nothing => entry.history is :nothing
+    }
+  }
+
+  // A stall can't outlast the instructions that are ahead of it.
+  claim if (old @window).is_empty() { result is not none }
+
   // A copy shares its source's register, and only the name that's written changes.
   claim if result is not none and request.effect is :write(name, :shared_with(source)) {
     @register_of(name) == (old self).register_of(source)
@@ -95,6 +115,7 @@ pub fn Renamer.rename(edit self, request: Request) -> Entry? {
   }
 
   proof needs_are_counted(self)
+  proof idle_core_has_a_free_register(self)
 
   // The inputs are looked up first, since an instruction may overwrite one of them.
   var entry = Entry {
@@ -141,6 +162,7 @@ pub fn Renamer.retire(edit self) {
 pub fn Renamer.confirm(edit self, position: Size) {
   require position < @window.size
   claim @map == old @map and @maps == old @maps
+  claim is_same_but_for_checkpoint((old @window).items(), @window.items(), position)
 
   :checkpoint(saved) = @window[position].history else return
   spec kept = @window.items()
@@ -156,7 +178,13 @@ pub fn Renamer.restore(edit self, position: Size) -> Bool {
   require position < @window.size
   claim result == ((old @window)[position].history is :checkpoint(_))
   claim if result {
-    @map == (old @maps)[position] and @maps == (old @maps)[..position + 2]
+    @map == (old @maps)[position]
+      and @maps == (old @maps)[..position + 2]
+      and is_same_but_for_checkpoint(
+        (old @window).items()[..position + 1],
+        @window.items(),
+        position,
+      )
   } else {
     identical(self, old self)
   }
@@ -190,6 +218,7 @@ pub fn Renamer.restore(edit self, position: Size) -> Bool {
 pub fn Renamer.undo(edit self) {
   require not @window.is_empty()
   claim @map == (old @maps)[@window.size] and @maps == (old @maps)[..old @window.size]
+  claim @window.items() == (old @window).items()[..old @window.size - 1]
 
   entry = @window[@window.size - 1]
   if entry.history is :remap(remap) {
@@ -320,6 +349,15 @@ spec fn History.links(self, before: RegisterMap, after: RegisterMap) -> Bool {
   }
 }
 
+// Whether the entry at this position has lost its checkpoint, if it had one, and that's all.
+spec fn is_same_but_for_checkpoint(before: [Entry], after: [Entry], position: Int) -> Bool {
+  if before.get(position) is some(entry) and entry.history is :checkpoint(_) {
+    after == before.with_item_at(position, Entry { ..entry, history: :nothing })
+  } else {
+    after == before
+  }
+}
+
 // Says who would be harmed if a register were reused, without going by any count.
 pub spec fn Renamer.needs(self, register: Hidden) -> Bool {
   register == zero_register
@@ -337,6 +375,21 @@ spec fn Entry.needs(self, register: Hidden) -> Bool {
 proof fn needs_are_counted(renamer: Renamer) {
   claim every register: Hidden {
     renamer.needs(register) == (renamer.pool.count_of(register) > 0)
+  }
+}
+
+// Eight names and the zero register can't use up ten registers.
+proof fn idle_core_has_a_free_register(renamer: Renamer) {
+  claim if renamer.window.is_empty() { not renamer.pool.free.is_empty() }
+
+  if renamer.window.is_empty() and renamer.pool.free.is_empty() {
+    first_nine: [Hidden] = [1, 2, 3, 4, 5, 6, 7, 8, 9]
+    prove every register in first_nine { renamer.map.has(register) } by {
+      prove occurrences(renamer.pool.free.items(), register) == 0
+      prove renamer.pool.count_of(register) > 0
+    }
+
+    pigeonhole(first_nine, register => register, renamer.map)
   }
 }
 

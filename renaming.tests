@@ -26,7 +26,7 @@ test "copying a name to itself changes nothing" {
   renamer.complete(write(:r1, :fresh))
   before = renamer
   renamer.complete(write(:r1, :shared_with(:r1)))
-  expect renamer.map == before.map and renamer.pool == before.pool
+  expect renamer.map == before.map and renamer.pool == before.pool and renamer.window.is_empty()
 }
 
 test "an instruction reads the register that its own result displaces" {
