@@ -386,7 +386,6 @@ proof fn idle_core_has_a_free_register(renamer: Renamer) {
     first_nine: [Hidden] = [1, 2, 3, 4, 5, 6, 7, 8, 9]
     prove every register in first_nine { renamer.map.has(register) } by {
       prove occurrences(renamer.pool.free.items(), register) == 0
-      prove renamer.pool.count_of(register) > 0
     }
 
     pigeonhole(first_nine, register => register, renamer.map)
@@ -405,7 +404,5 @@ proof fn checkpoint_is_dropped(before: [Entry], after: [Entry], position: Int) {
       == before.sum(entry => entry.references(register))
         - before[position].references(register)
         + after[position].references(register)
-  } by {
-    sum_with(before, position, after[position], entry => entry.references(register))
   }
 }
