@@ -16,3 +16,19 @@
 5. No more checkpoints are in use than the core was given.
 6. A program computes what it would if it ran one instruction at a time, on a core of any size.
 7. A stall always ends: running out of registers slows a program, but never stops it.
+
+## Other rules that a user would notice
+- Free registers are handed out in the order that they were freed.
+- Only moves and zeroings that retire count as eliminated, though the events show wrong-path ones too.
+- Zeroing is recognized from an instruction's text, so `xor r1, r2, r3` runs even if r2 and r3 share
+  a register.
+- A stall is a cycle in which renaming stopped short, even if it renamed something first. If the
+  window is full and no register is free, it's a window stall.
+- A branch takes its checkpoint when it's renamed, and gives it up when it runs. It never waits for
+  one, and never borrows another branch's.
+- Nothing is renamed in the cycle that finds a wrong branch, so a walk takes at least one cycle.
+  Older instructions go on running and retiring during a walk, and an older wrong branch takes it over.
+- A branch to itself counts as backward. A wrong guess costs a recovery even if the target is the
+  next instruction.
+- A jump and an eliminated instruction each take a place in the window until they retire.
+- Assembly is case-sensitive, and its numbers are decimal.
