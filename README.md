@@ -54,7 +54,7 @@ To go a cycle at a time, make a `renamer.Core(program, config)`:
 
 The demo shows both kinds of recovery, and compares six cores on one loop. Build and run it with
 `stet build demo/main.stet -o tmp/demo && tmp/demo`. bench/main.stet times the core, which took
-about 80 ns an instruction on cores from the default size to the largest.
+about 75 to 130 ns an instruction, on cores from the smallest to the largest.
 
 ## The instructions
 The names are r0 to r7. Each holds a signed 64-bit number, and starts at 0. A line may begin with
