@@ -1,12 +1,16 @@
 // Runs programs on the core, the plain model and the interpreter, and compares them each cycle.
 
+import arrays
 import random
-import renamer { Condition, Config, Core, Instruction, Name, Operand, Operation, Stats }
-import ./model { Interpreter, Model }
+import renamer {
+  Action, Condition, Config, Core, Entry, Event, Hidden, Instruction, Name, Operand, Operation,
+  RegisterMap, Remap, Stats,
+}
+import ./model { Interpreter, Model, Tag }
 
 fn compare(program: [Instruction], config: Config, cycles: Size) -> Stats {
   var core = Core(program, config), model = Model(program, config), interpreter = Interpreter()
-  var last_retirement = 0
+  var numbering = Numbering(config.registers), last_retirement = 0
   for cycle in 1..=cycles {
     expect core.is_done() == model.is_done()
     if core.is_done() {
@@ -15,7 +19,11 @@ fn compare(program: [Instruction], config: Config, cycles: Size) -> Stats {
       break
     }
 
-    for event in core.step() {
+    events = core.step()
+    expected = model.step()
+    expect events.size == expected.size
+    for index, event in events {
+      numbering.expect_same(event, expected[index])
       :retired(value) = event.action else continue
       expect event.address == interpreter.address
       expect value == interpreter.step(program)
@@ -25,18 +33,62 @@ fn compare(program: [Instruction], config: Config, cycles: Size) -> Stats {
     // At worst, a whole window is undone and then a division is renamed, runs and retires.
     expect cycle - last_retirement <= config.window + 14
 
-    model.step()
-    expect_same_state(core, model)
+    expect_same_state(core, model, numbering)
   }
 
   // Recording events makes no difference to a run.
   var quiet = Core(program, config)
   quiet.run(cycles)
-  expect_same_state(quiet, model)
+  expect_same_state(quiet, model, numbering)
   core.stats
 }
 
-fn expect_same_state(core: Core, model: Model) {
+// The register that each of the model's tags stands for, and those that are free, oldest first.
+type Numbering { registers: List<Hidden> = [0], free: Deque<Hidden> }
+
+fn Numbering.new(size: Int) -> Numbering {
+  Numbering { free: Deque.of(List.filled_by(size - 1, index => Hidden(index + 1))) }
+}
+
+// Compares every part of an event with the model's. A new tag has to get the register that has been
+// free for longest. The core chooses only the order of registers that are freed together.
+fn Numbering.expect_same(edit self, event: Event, expected: Event) {
+  if expected.map.has(Tag(@registers.size)) { @registers.push(@free.remove(0)) }
+  expect Event { ..event, freed: event.freed.sorted() } == Event {
+    ..expected,
+    action: @action(expected.action),
+    map: @map(expected.map),
+    freed: expected.freed.map(tag => @registers[tag]).sorted(),
+  }
+
+  for register in event.freed { @free.push_back(register) }
+}
+
+fn Numbering.map(self, map: RegisterMap) -> RegisterMap { arrays.map(map, tag => @registers[tag]) }
+
+fn Numbering.action(self, action: Action) -> Action {
+  match action {
+    :renamed(entry) => :renamed(@entry(entry))
+    :eliminated(entry) => :eliminated(@entry(entry))
+    :computed(tag, value) => :computed(@registers[tag], value)
+    else => action
+  }
+}
+
+fn Numbering.entry(self, entry: Entry) -> Entry {
+  Entry {
+    left: entry.left.map(tag => @registers[tag]),
+    right: entry.right.map(tag => @registers[tag]),
+    history: match entry.history {
+      :remap(remap) =>
+        :remap(Remap { ..remap, from: @registers[remap.from], to: @registers[remap.to] })
+      :checkpoint(saved) => :checkpoint(@map(saved))
+      :nothing => :nothing
+    },
+  }
+}
+
+fn expect_same_state(core: Core, model: Model, numbering: Numbering) {
   expect core.stats == model.stats
 
   references = model.references()
@@ -45,6 +97,7 @@ fn expect_same_state(core: Core, model: Model) {
   for name in Name.all {
     tag = model.map[Int(name)]
     register = core.register_of(name)
+    expect register == numbering.registers[tag]
     expect core.value_of(name) == model.values[tag]
     expect core.counts()[register] == references.count(other => other == tag)
     expect Name.all.all(

@@ -1,17 +1,21 @@
 // A slow, plain core to compare the real one with. It has no counts, free list or calendar, and it
 // never reuses a register: each result gets a new tag, and it searches for whatever it needs.
 
-import renamer { Config, Instruction, Name, Operand, Stats }
+import renamer {
+  Action, Config, Entry, Event, Hidden, Instruction, Name, Operand, RegisterMap, Remap, Stats,
+}
 
-// An index into Model.values. Tag 0 is the zero register.
-pub type Tag = Int
+// An index into Model.values. Tag 0 is the zero register. The model's events have tags where the
+// core's have register numbers.
+pub type Tag = Hidden
 
 type InFlight {
+  id: Int,
   address: Int,
   inputs: List<Tag>,
   // The tags that it displaced from the map and put in it, or nothing if it writes no name.
   outputs: List<Tag> = [],
-  map_before: List<Tag>,
+  map_before: RegisterMap,
   has_checkpoint: Bool = false,
   is_eliminated: Bool = false,
   cycles_left: Int = 1,
@@ -22,10 +26,13 @@ pub type Model {
   program: List<Instruction>,
   config: Config,
   pub stats: Stats = Stats {},
-  pub map: List<Tag> = List.filled(8, 0),
+  pub map: RegisterMap = [0; 8],
   pub values: List<Int?> = [0],
   window: List<InFlight> = [],
   next_address: Int = 0,
+  events: List<Event> = [],
+  // The tags that something referred to after the last event.
+  in_use: Set<Tag> = Set.of([0]),
 }
 
 pub fn Model.new(take program: List<Instruction>, config: Config) -> Model {
@@ -35,16 +42,36 @@ pub fn Model.new(take program: List<Instruction>, config: Config) -> Model {
 pub fn Model.is_done(self) -> Bool { @next_address >= @program.size and @window.is_empty() }
 
 pub fn Model.references(self) -> List<Tag> {
-  var tags = @map + [0]
+  var tags: List<Tag> = [0]
+  tags.extend(@map)
   for held in @window {
     tags += held.inputs + held.outputs
-    if held.has_checkpoint { tags += held.map_before }
+    if held.has_checkpoint { tags.extend(held.map_before) }
   }
 
   tags
 }
 
-pub fn Model.step(edit self) {
+// Runs one cycle, and returns what happened in it.
+pub fn Model.step(edit self) -> List<Event> {
+  @run_cycle()
+  replace(edit @events, [])
+}
+
+fn Model.note(edit self, id: Int, address: Int, action: Action) {
+  before = replace(edit @in_use, Set.of(@references()))
+  @events.push(Event {
+    cycle: @stats.cycles,
+    id,
+    address,
+    action,
+    map: @map,
+    freed: before.difference(@in_use).keys(),
+    free_count: @config.registers - @in_use.size,
+  })
+}
+
+fn Model.run_cycle(edit self) {
   @stats.cycles += 1
   for _ in 0..@config.width { @retire() }
   was_walking = @window.any(held => held.is_canceled)
@@ -67,6 +94,8 @@ fn Model.retire(edit self) {
 
   @stats.retired += 1
   _ = @window.remove(0)
+  value = if oldest.outputs is [_, tag] { @values[tag] } else { none }
+  @note(oldest.id, oldest.address, :retired(value))
 }
 
 type Recovery = unneeded | restored | walking
@@ -83,12 +112,19 @@ fn Model.execute(edit self) -> Recovery {
 
     instruction = @program[held.address]
     if instruction is not :branch(_, _, _, target) {
-      @values[held.outputs[1]] = result_of(instruction, inputs)
+      value = result_of(instruction, inputs)
+      @values[held.outputs[1]] = value
+      @note(held.id, held.address, :computed(held.outputs[1], value))
       continue
     }
 
     @window[position].has_checkpoint = false
-    if is_taken(instruction, inputs) == (target <= held.address) { continue }
+    if is_taken(instruction, inputs) == (target <= held.address) {
+      @note(held.id, held.address, :confirmed)
+      continue
+    }
+
+    wrong_count = @window[position + 1..].size
     @next_address = if is_taken(instruction, inputs) { target } else { held.address + 1 }
     for edit younger in @window[position + 1..] {
       if not younger.is_canceled { @stats.discarded += 1 }
@@ -97,12 +133,14 @@ fn Model.execute(edit self) -> Recovery {
 
     if not held.has_checkpoint {
       @stats.walks += 1
+      @note(held.id, held.address, :began_walk(wrong_count))
       return :walking
     }
 
     @stats.restores += 1
     @window.truncate(position + 1)
     @map = held.map_before
+    @note(held.id, held.address, :restored(wrong_count))
     return :restored
   }
 
@@ -112,31 +150,35 @@ fn Model.execute(edit self) -> Recovery {
 fn Model.walk(edit self) {
   @stats.walk_cycles += 1
   for _ in 0..@config.width {
-    if @window.last() is some(youngest) and youngest.is_canceled {
+    if copy @window.last() is some(youngest) and youngest.is_canceled {
       @map = youngest.map_before
       _ = @window.pop()
+      @note(youngest.id, youngest.address, :undone)
     }
   }
 }
 
 // Returns false if nothing more can be renamed in this cycle.
 fn Model.rename(edit self) -> Bool {
+  id = @stats.renamed
   address = @next_address
   instruction = @program.get(address) else return false
   if @window.size >= @config.window {
     @stats.window_stalls += 1
+    @note(id, address, :window_full)
     return false
   }
 
   inputs = names_read(instruction).map(name => @map[Int(name)])
-  var held = InFlight { address, inputs, map_before: @map }
+  var held = InFlight { id, address, inputs, map_before: @map }
   if name_written(instruction) is some(name) {
-    var tag = @values.size
+    var tag = Tag(@values.size)
     if @config.eliminates and (is_zeroing(instruction) or instruction is :move(_, _)) {
       tag = if is_zeroing(instruction) { 0 } else { inputs[0] }
       held = InFlight { ..held, inputs: [], cycles_left: 0, is_eliminated: true }
     } else if Set.of(@references()).size == @config.registers {
       @stats.register_stalls += 1
+      @note(id, address, :out_of_registers)
       return false
     } else {
       @values.push(none)
@@ -163,7 +205,19 @@ fn Model.rename(edit self) -> Bool {
 
   @window.push(held)
   @stats.renamed += 1
+  entry = entry_of(held, instruction)
+  @note(id, address, if held.is_eliminated { :eliminated(entry) } else { :renamed(entry) })
   true
+}
+
+fn entry_of(held: InFlight, instruction: Instruction) -> Entry {
+  var entry = Entry { left: held.inputs.get(0), right: held.inputs.get(1) }
+  if held.has_checkpoint { entry.history = :checkpoint(held.map_before) }
+  if name_written(instruction) is some(name) {
+    entry.history = :remap(Remap { name, from: held.outputs[0], to: held.outputs[1] })
+  }
+
+  entry
 }
 
 // Runs a program one instruction at a time, with no renaming at all.
