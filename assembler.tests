@@ -45,4 +45,17 @@ test "a mistake is reported with its line" {
   expect complaint("jump @-1") == "line 1: the label '@-1' isn't defined"
 }
 
+test "assembly is case-sensitive, and its numbers are decimal" {
+  expect complaint("ZERO r1") == "line 1: there's no instruction called 'ZERO'"
+  expect complaint("zero R1") == "line 1: 'R1' isn't a register from r0 to r7"
+  expect complaint("top: jump Top") == "line 1: the label 'Top' isn't defined"
+  expect complaint("set r1, 0x10") == "line 1: '0x10' isn't a decimal number that fits in 64 bits"
+  expect assemble("set r1, 010") == [:set(:r1, 10)]
+}
+
+test "a label has at least one letter, digit or underscore" {
+  expect assemble("zero r1\nLoop_2: jump Loop_2") == [:zero(:r1), :jump(1)]
+  expect complaint(":") == "line 1: '' can't be a label, which has only letters, digits and _"
+}
+
 test "no text makes the assembler panic" (source: Text) { _ = complaint(source) }

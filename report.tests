@@ -1,0 +1,96 @@
+import ./renamer { Config, assemble, run }
+
+test "the summary puts each total beside its own label" {
+  // No two totals are the same, so none can stand in for another.
+  stats = Stats {
+    cycles: 111,
+    renamed: 110,
+    retired: 100,
+    moves_eliminated: 3,
+    zeroings_eliminated: 4,
+    register_stalls: 5,
+    window_stalls: 6,
+    restores: 7,
+    walks: 8,
+    walk_cycles: 9,
+    discarded: 10,
+  }
+
+  expect Report { program: [], events: [], stats, values: [] }.summary() == """
+    111  cycles
+    100  instructions retired
+      3  moves eliminated
+      4  zeroings eliminated
+      5  cycles stalled for a register
+      6  cycles stalled for the window
+      7  checkpoints restored
+      8  backward walks
+      9  cycles spent walking
+     10  instructions thrown away
+
+    """
+}
+
+test "the timeline shows a long register stall once, and each step of a walk" {
+  source = "div r1, r0, 0\nbeq r0, 1, end\nbne r1, 0, end\n" + "set r2, 1\n".repeat(9) + "end:"
+  expect run(assemble(source), Config { registers: 10, checkpoints: 0 }).timeline() == """
+    cycle   #  instruction     what happened              free  r0  r1   r2   r3  r4  r5  r6  r7  freed
+        1   0  div r1, r0, 0   renamed, r1 is p1             8  p0  p1*  p0   p0  p0  p0  p0  p0
+        1   1  beq r0, 1, @12  renamed                       8
+        1   2  bne r1, 0, @12  renamed                       8
+        1   3  set r2, 1       renamed, r2 is p2             7  p0  p1   p2*  p0  p0  p0  p0  p0
+        2   1  beq r0, 1, @12  guessed right                 7
+        2   3  set r2, 1       computed p2 = 1               7
+        2   4  set r2, 1       renamed, r2 is p3             6  p0  p1   p3*  p0  p0  p0  p0  p0
+        2   5  set r2, 1       renamed, r2 is p4             5  p0  p1   p4*  p0  p0  p0  p0  p0
+        2   6  set r2, 1       renamed, r2 is p5             4  p0  p1   p5*  p0  p0  p0  p0  p0
+        2   7  set r2, 1       renamed, r2 is p6             3  p0  p1   p6*  p0  p0  p0  p0  p0
+        3   4  set r2, 1       computed p3 = 1               3
+        3   5  set r2, 1       computed p4 = 1               3
+        3   6  set r2, 1       computed p5 = 1               3
+        3   7  set r2, 1       computed p6 = 1               3
+        3   8  set r2, 1       renamed, r2 is p7             2  p0  p1   p7*  p0  p0  p0  p0  p0
+        3   9  set r2, 1       renamed, r2 is p8             1  p0  p1   p8*  p0  p0  p0  p0  p0
+        3  10  set r2, 1       renamed, r2 is p9             0  p0  p1   p9*  p0  p0  p0  p0  p0
+        3  11  set r2, 1       stalled, no free register     0
+        4   8  set r2, 1       computed p7 = 1               0
+        4   9  set r2, 1       computed p8 = 1               0
+        4  10  set r2, 1       computed p9 = 1               0
+     4-12  11  set r2, 1       stalled, no free register     0
+       13   0  div r1, r0, 0   computed p1 = -1              0
+       13  11  set r2, 1       stalled, no free register     0
+       14   0  div r1, r0, 0   retired                       0
+       14   1  beq r0, 1, @12  retired                       0
+       14   2  bne r1, 0, @12  wrong, walking back 8         0
+       14  10  set r2, 1       undone                        1  p0  p1   p8*  p0  p0  p0  p0  p0  p9
+       14   9  set r2, 1       undone                        2  p0  p1   p7*  p0  p0  p0  p0  p0  p8
+       14   8  set r2, 1       undone                        3  p0  p1   p6*  p0  p0  p0  p0  p0  p7
+       14   7  set r2, 1       undone                        4  p0  p1   p5*  p0  p0  p0  p0  p0  p6
+       15   2  bne r1, 0, @12  retired                       4
+       15   6  set r2, 1       undone                        5  p0  p1   p4*  p0  p0  p0  p0  p0  p5
+       15   5  set r2, 1       undone                        6  p0  p1   p3*  p0  p0  p0  p0  p0  p4
+       15   4  set r2, 1       undone                        7  p0  p1   p2*  p0  p0  p0  p0  p0  p3
+       15   3  set r2, 1       undone                        8  p0  p1   p0*  p0  p0  p0  p0  p0  p2
+
+    """
+}
+
+test "the timeline shows every name that a checkpoint changes, and every register that it frees" {
+  source = "set r1, 1\nbeq r0, 0, end\nadd r2, r1, r1\nset r3, 3\nend:"
+  expect run(assemble(source)).timeline() == """
+    cycle  #  instruction     what happened              free  r0  r1   r2   r3   r4  r5  r6  r7  freed
+        1  0  set r1, 1       renamed, r1 is p1            30  p0  p1*  p0   p0   p0  p0  p0  p0
+        1  1  beq r0, 0, @4   renamed, map saved           30
+        1  2  add r2, r1, r1  renamed, r2 is p2            29  p0  p1   p2*  p0   p0  p0  p0  p0
+        1  3  set r3, 3       renamed, r3 is p3            28  p0  p1   p2   p3*  p0  p0  p0  p0
+        2  0  set r1, 1       computed p1 = 1              28
+        2  1  beq r0, 0, @4   wrong, checkpoint drops 2    30  p0  p1   p0*  p0*  p0  p0  p0  p0  p2 p3
+        3  0  set r1, 1       retired                      30
+        3  1  beq r0, 0, @4   retired                      30
+
+    """
+}
+
+test "the timeline of an empty program is just its heading" {
+  expect run([]).timeline().lines().size == 1
+}
