@@ -1,14 +1,18 @@
 test "items come due once, in the order that they were added" {
   var calendar = Calendar()
-  for item in [7, 8, 9] { calendar.add(2, item) }
+  for item in [7, 8, 9] { calendar.add(3, item) }
   calendar.advance()
-  calendar.cancel_last(1)
-  expect calendar.due(0) is none
+  calendar.cancel_last(3, proof_only(9))
+  expect calendar.first_due() is none
 
   calendar.advance()
-  expect calendar.due(0) == 7 and calendar.due(1) == 8 and calendar.due(2) is none
+  for item in [Size(7), 8] {
+    expect calendar.first_due() == item
+    calendar.remove_first(proof_only(item))
+  }
+
   for _ in 0..10 {
+    expect calendar.first_due() is none
     calendar.advance()
-    expect calendar.due(0) is none
   }
 }

@@ -178,10 +178,10 @@ inline fn Core.note(edit self, id: Size, address: Address, action: Action) {
 
 // The stages run last to first, so that an instruction passes through at most one in a cycle.
 fn Core.run_cycle(edit self) {
-  @stats.cycles += 1
-  @calendar.advance()
+  @stats.cycles = @calendar.cycle
   @retire_finished()
   @finish_due()
+  @calendar.advance()
   match @recovery {
     :idle => @rename_next()
     :restored => @recovery = :idle
@@ -215,16 +215,11 @@ fn Core.retire_finished(edit self) {
 
 fn Core.finish_due(edit self) {
   // A wrong branch takes younger instructions out of the list as this goes through it.
-  var index = 0
-  while @calendar.due(index) is some(item) {
-    @execute(item - @stats.retired)
-    index += 1
-  }
+  while @calendar.first_due() is some(item) { @execute(item - @stats.retired) }
 }
 
 fn Core.execute(edit self, position: Size) {
   entry = @renamer.window[position]
-  @slots[position].is_finished = true
   slot = @slots[position]
   value = match @program[slot.address] {
     :set(_, number) => number
@@ -242,7 +237,13 @@ fn Core.execute(edit self, position: Size) {
 
   :remap(remap) = entry.history else panic("a result is given a register when it's renamed")
   @cells[remap.to].value = value
+  @finish(position)
   @note(slot.id, slot.address, :computed(remap.to, value))
+}
+
+inline fn Core.finish(edit self, position: Size) {
+  @calendar.remove_first(proof_only(@stats.retired + position))
+  @slots[position].is_finished = true
 }
 
 fn Core.input(self, register: Hidden?) -> Int {
@@ -259,6 +260,7 @@ fn is_guessed_taken(address: Address, target: Address) -> Bool { target <= addre
 fn Core.resolve(edit self, position: Size, is_taken: Bool, target: Address) {
   Slot { id, address, .. } = @slots[position]
   if is_taken == is_guessed_taken(address, target) {
+    @finish(position)
     @renamer.confirm(position)
     @note(id, address, :confirmed)
     return
@@ -267,6 +269,7 @@ fn Core.resolve(edit self, position: Size, is_taken: Bool, target: Address) {
   // This may interrupt the walk for a younger branch, whose instructions are already canceled.
   for younger in reverse position + 1..@live_count() { @cancel(younger) }
   @next_address = if is_taken { target } else { address + 1 }
+  @finish(position)
   wrong_count = @slots.size - position - 1
   if @renamer.restore(position) {
     while @slots.size > position + 1 { @slots.pop_back() }
@@ -286,7 +289,7 @@ fn Core.cancel(edit self, position: Size) {
   @stats.discarded += 1
   slot = @slots[position]
   if slot.is_finished { return }
-  @calendar.cancel_last(slot.finishes_at - @stats.cycles)
+  @calendar.cancel_last(slot.finishes_at, proof_only(@stats.retired + position))
   if @renamer.window[position].history is :remap(remap) {
     @cells[remap.to].ready_at = Size.largest()
   }
@@ -345,6 +348,6 @@ fn Core.schedule(edit self, entry: Entry, latency: Size) -> Size {
 
   finishes_at = starts_at + latency
   if entry.history is :remap(remap) { @cells[remap.to].ready_at = finishes_at }
-  @calendar.add(finishes_at - @stats.cycles, @stats.retired + @slots.size)
+  @calendar.add(finishes_at, @stats.retired + @slots.size)
   finishes_at
 }
