@@ -131,7 +131,8 @@ pub spec fn Calendar.is_due(self, cycle: Int, item: Int) -> Bool {
 }
 
 spec fn Calendar.items(self, cycle: Int) -> [Size] {
-  list = @lists.items().get(cycle - @cycle) else return []
+  if not (0 <= cycle - @cycle < @lists.size) { return [] }
+  list = @lists.items()[cycle - @cycle]
   if cycle == @cycle { list[min(@removed, list.size)..] } else { list }
 }
 

@@ -1,11 +1,13 @@
 // The core: it renames instructions in order, runs each when its inputs are ready, and retires them
 // in order. It guesses which way each branch goes. There are always enough execution units.
 
+part proofs/pipeline
+
 import ./calendar { Calendar }
 import ./events { Action, Event }
 import ./isa { Address, Instruction, Name, Operand }
 import ./pool { Hidden, RegisterCount }
-import ./renaming { Entry, Renamer, Request }
+import ./renaming { Entry, RegisterMap, Renamer, Request }
 
 pub type WindowSize = Size where it >= 1
 
@@ -77,6 +79,16 @@ pub type Core {
   recovery: Recovery = :idle,
   recording: Recording? = none,
 }
+  // The core has the sizes that it was given, and never outgrows them.
+  claim @cells.size == @config.registers and @renamer.pool.counts.size == @config.registers
+  claim @renamer.checkpoint_limit == @config.checkpoints
+  claim @slots.size == @renamer.window.size and @slots.size <= @config.window
+  claim 0 <= @live() and @stats.retired + @slots.size <= @stats.renamed
+
+  // The window has the right registers for each instruction, and the calendar has its cycle.
+  claim is_decoding(@decoded, @program, @config.eliminates)
+  claim has_right_entries(@slots.items(), @live(), @renamer, @decoded)
+  claim lists_unfinished(@calendar, @slots.items(), @live(), @stats.retired)
 
 // Returns a core that's about to run the program, with zero in every name.
 pub fn Core.new(take program: List<Instruction>, config: Config = Config {}) -> Core {
@@ -197,28 +209,38 @@ fn Core.live_count(self) -> Size {
 fn Core.retire_finished(edit self) {
   for _ in 0..@config.width {
     if @live_count() == 0 or not @slots[0].is_finished { return }
-    slot = @slots[0]
-    history = @renamer.window[0].history
-    match @decoded[slot.address].handling {
-      :eliminate_move => @stats.moves_eliminated += 1
-      :eliminate_zeroing => @stats.zeroings_eliminated += 1
-      :execute | :follow_jump => {}
-    }
-
-    @slots.pop_front()
-    @renamer.retire()
-    @stats.retired += 1
-    value = if history is :remap(remap) { @cells[remap.to].value } else { none }
-    @note(slot.id, slot.address, :retired(value))
+    @retire_oldest()
   }
 }
 
+inline fn Core.retire_oldest(edit self) {
+  proved require @live() > 0 and @slots[0].is_finished
+
+  slot = @slots[0]
+  history = @renamer.window[0].history
+  match @decoded[slot.address].handling {
+    :eliminate_move => @stats.moves_eliminated += 1
+    :eliminate_zeroing => @stats.zeroings_eliminated += 1
+    :execute | :follow_jump => {}
+  }
+
+  @slots.pop_front()
+  @renamer.retire()
+  @stats.retired += 1
+  value = if history is :remap(remap) { @cells[remap.to].value } else { none }
+  @note(slot.id, slot.address, :retired(value))
+}
+
 fn Core.finish_due(edit self) {
+  claim every item: Int { not @calendar.is_due(@calendar.cycle, item) }
+
   // A wrong branch takes younger instructions out of the list as this goes through it.
   while @calendar.first_due() is some(item) { @execute(item - @stats.retired) }
 }
 
 fn Core.execute(edit self, position: Size) {
+  proved require @is_next_to_finish(position)
+
   entry = @renamer.window[position]
   slot = @slots[position]
   value = match @program[slot.address] {
@@ -242,6 +264,8 @@ fn Core.execute(edit self, position: Size) {
 }
 
 inline fn Core.finish(edit self, position: Size) {
+  proved require @is_next_to_finish(position)
+
   @calendar.remove_first(proof_only(@stats.retired + position))
   @slots[position].is_finished = true
 }
@@ -258,6 +282,8 @@ fn Core.operand(self, operand: Operand, register: Hidden?) -> Int {
 fn is_guessed_taken(address: Address, target: Address) -> Bool { target <= address }
 
 fn Core.resolve(edit self, position: Size, is_taken: Bool, target: Address) {
+  proved require @is_next_to_finish(position)
+
   Slot { id, address, .. } = @slots[position]
   if is_taken == is_guessed_taken(address, target) {
     @finish(position)
@@ -267,12 +293,23 @@ fn Core.resolve(edit self, position: Size, is_taken: Bool, target: Address) {
   }
 
   // This may interrupt the walk for a younger branch, whose instructions are already canceled.
-  for younger in reverse position + 1..@live_count() { @cancel(younger) }
+  while @live_count() > position + 1 {
+    invariant @is_next_to_finish(position)
+
+    @cancel_youngest()
+  }
+
   @next_address = if is_taken { target } else { address + 1 }
   @finish(position)
   wrong_count = @slots.size - position - 1
   if @renamer.restore(position) {
-    while @slots.size > position + 1 { @slots.pop_back() }
+    spec slots = @slots.items()
+    while @slots.size > position + 1 {
+      invariant position < @slots.size and @slots.items() == slots[..@slots.size]
+
+      @slots.pop_back()
+    }
+
     @recovery = :restored
     @stats.restores += 1
     @note(id, address, :restored(wrong_count))
@@ -283,9 +320,13 @@ fn Core.resolve(edit self, position: Size, is_taken: Bool, target: Address) {
   }
 }
 
-// Stops an instruction from ever running. The youngest has to be canceled first, since it's the
-// last in its cycle's list.
-fn Core.cancel(edit self, position: Size) {
+// Stops an instruction from ever running, and leaves it to be undone. The youngest has to be
+// canceled first, since it's the last in its cycle's list.
+fn Core.cancel_youngest(edit self) {
+  proved require @live() > 0
+
+  position = @live_count() - 1
+  @recovery = :walking(@slots.size - position)
   @stats.discarded += 1
   slot = @slots[position]
   if slot.is_finished { return }
@@ -296,58 +337,86 @@ fn Core.cancel(edit self, position: Size) {
 }
 
 fn Core.walk_back(edit self, remaining: Size) {
+  proved require @recovery == :walking(remaining)
+
   steps = min(remaining, @config.width)
-  for _ in 0..steps {
-    slot = @slots.pop_back() else panic("a walk's instructions are in the window")
-    @renamer.undo()
-    @note(slot.id, slot.address, :undone)
+  for step in 0..steps {
+    invariant @recovery is :walking(left) and left == remaining - step
+
+    @undo_youngest(remaining - step)
   }
 
-  @recovery = if steps == remaining { :idle } else { :walking(remaining - steps) }
+  if steps == remaining { @recovery = :idle }
   @stats.walk_cycles += 1
 }
 
+inline fn Core.undo_youngest(edit self, remaining: Size) {
+  proved require @recovery == :walking(remaining) and remaining > 0
+
+  slot = @slots.pop_back() else panic("a walk's instructions are in the window")
+  @renamer.undo()
+  @recovery = :walking(remaining - 1)
+  @note(slot.id, slot.address, :undone)
+}
+
 fn Core.rename_next(edit self) {
+  proved require @recovery is :idle and @calendar.cycle == @stats.cycles + 1
+
   for _ in 0..@config.width {
-    id = @stats.renamed
-    address = @next_address
-    if address >= @program.size { return }
-    if @slots.size == @config.window {
-      @stats.window_stalls += 1
-      @note(id, address, :window_full)
-      return
-    }
+    invariant @recovery is :idle and @calendar.cycle == @stats.cycles + 1
 
-    decoded = @decoded[address]
-    entry = @renamer.rename(decoded.request) else {
-      @stats.register_stalls += 1
-      @note(id, address, :out_of_registers)
-      return
-    }
-
-    is_finished = decoded.handling != :execute
-    finishes_at = if is_finished { @stats.cycles } else { @schedule(entry, decoded.latency) }
-    @slots.push_back(Slot { id, address, finishes_at, is_finished })
-    @stats.renamed += 1
-    is_eliminated = decoded.handling is :eliminate_move | :eliminate_zeroing
-    @note(id, address, if is_eliminated { :eliminated(entry) } else { :renamed(entry) })
-    @next_address = match @program[address] {
-      :jump(target) => target
-      :branch(_, _, _, target) if is_guessed_taken(address, target) => target
-      else => address + 1
-    }
+    if not @rename_one() { return }
   }
+}
+
+// Returns false if the program has run out, or the instruction has to wait.
+inline fn Core.rename_one(edit self) -> Bool {
+  proved require @recovery is :idle and @calendar.cycle == @stats.cycles + 1
+
+  id = @stats.renamed
+  address = @next_address
+  if address >= @program.size { return false }
+  if @slots.size == @config.window {
+    @stats.window_stalls += 1
+    @note(id, address, :window_full)
+    return false
+  }
+
+  decoded = @decoded[address]
+  entry = @renamer.rename(decoded.request) else {
+    @stats.register_stalls += 1
+    @note(id, address, :out_of_registers)
+    return false
+  }
+
+  is_finished = decoded.handling != :execute
+  var finishes_at = @stats.cycles
+  if not is_finished {
+    finishes_at = schedule(edit @cells, entry, @stats.cycles, decoded.latency)
+    @calendar.add(finishes_at, @stats.retired + @slots.size)
+  }
+
+  @slots.push_back(Slot { id, address, finishes_at, is_finished })
+  @stats.renamed += 1
+  @next_address = match @program[address] {
+    :jump(target) => target
+    :branch(_, _, _, target) if is_guessed_taken(address, target) => target
+    else => address + 1
+  }
+
+  is_eliminated = decoded.handling is :eliminate_move | :eliminate_zeroing
+  @note(id, address, if is_eliminated { :eliminated(entry) } else { :renamed(entry) })
+  true
 }
 
 // Returns the cycle in which the instruction that was just renamed will finish. That's already
 // known, since it waits only for its inputs, and they come from older instructions.
-fn Core.schedule(edit self, entry: Entry, latency: Size) -> Size {
-  var starts_at = @stats.cycles
-  if entry.left is some(register) { starts_at = max(starts_at, @cells[register].ready_at) }
-  if entry.right is some(register) { starts_at = max(starts_at, @cells[register].ready_at) }
+fn schedule(edit cells: List<Cell>, entry: Entry, cycle: Size, latency: Size) -> Size {
+  var starts_at = cycle
+  if entry.left is some(register) { starts_at = max(starts_at, cells[register].ready_at) }
+  if entry.right is some(register) { starts_at = max(starts_at, cells[register].ready_at) }
 
   finishes_at = starts_at + latency
-  if entry.history is :remap(remap) { @cells[remap.to].ready_at = finishes_at }
-  @calendar.add(finishes_at, @stats.retired + @slots.size)
+  if entry.history is :remap(remap) { cells[remap.to].ready_at = finishes_at }
   finishes_at
 }

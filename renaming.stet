@@ -35,7 +35,7 @@ pub type Renamer {
   pub readonly checkpoint_limit: Size,
   pub readonly checkpoints_in_use: Size = 0,
   // The map as it was before the window's oldest instruction, and then after each of them.
-  maps: ProofOnly<List<RegisterMap>>,
+  pub readonly maps: ProofOnly<List<RegisterMap>>,
 }
   // Every count is exact.
   claim every register: Hidden {
@@ -44,7 +44,9 @@ pub type Renamer {
 
   claim @checkpoints_in_use == @window.items().count(entry => entry.history is :checkpoint(_))
   claim @checkpoints_in_use <= @checkpoint_limit
-  claim every method { @checkpoint_limit == old @checkpoint_limit }
+  claim every method {
+    @checkpoint_limit == old @checkpoint_limit and @pool.counts.size == old @pool.counts.size
+  }
 
   // What the window keeps is enough to get back to any of those maps.
   claim @maps.size == @window.size + 1 and @maps[@window.size] == @map
