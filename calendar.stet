@@ -2,6 +2,8 @@
 
 must only panic explicitly
 
+import ./counter { increment }
+
 pub type Calendar {
   // The cycle that's running, or else the next one to run. The first list is for this cycle.
   pub readonly cycle: Size = 1,
@@ -120,7 +122,7 @@ pub fn Calendar.advance(edit self) {
   past.clear()
   @lists.push_back(past)
   @removed = 0
-  @cycle += 1
+  increment(edit @cycle)
   prove every when: Int { @items(when) == (old self).items(when) }
 }
 

@@ -4,10 +4,11 @@
 part proofs/pipeline
 
 import ./calendar { Calendar }
+import ./counter { counter_is_full, increment, plus }
 import ./events { Action, Event }
-import ./isa { Address, Instruction, Name, Operand }
+import ./isa { Address, Instruction, Name, Operand, name_count }
 import ./pool { Hidden, RegisterCount }
-import ./renaming { Entry, RegisterMap, Renamer, Request }
+import ./renaming { Entry, RegisterMap, Renamer, Request, maps_are_needed, needs_are_counted }
 
 pub type WindowSize = Size where it >= 1
 
@@ -59,8 +60,13 @@ type Recovery = idle | restored | walking(Size)
 // The progress of the instruction at the same position in the renamer's window.
 type Slot { id: Size, address: Address, finishes_at: Size, is_finished: Bool }
 
-// A hidden register's value, which isn't there until the cycle ready_at.
-type Cell { value: Int = 0, ready_at: Size = 0 }
+// A hidden register's value, which is none from its allocation until the cycle ready_at.
+type Cell {
+  value: Int? = 0,
+  ready_at: Size = 0,
+  // The calendar's item for the last instruction that was given this register.
+  writer: ProofOnly<Size> = proof_only(0),
+}
 
 // The events of the current cycle, and the number of registers that were free after the last.
 type Recording { events: List<Event> = [], free_count: Size }
@@ -90,8 +96,17 @@ pub type Core {
   claim has_right_entries(@slots.items(), @live(), @renamer, @decoded)
   claim lists_unfinished(@calendar, @slots.items(), @live(), @stats.retired)
 
+  // A register with no value is waiting for one instruction, which finishes before any reader does.
+  claim @cells[0].value == 0
+  claim has_writers(@cells, @slots.items(), @live(), @renamer, @stats.retired)
+  claim is_scheduled(@cells, @slots.items(), @live(), @renamer, @stats.retired)
+
+  claim every method except [step] { (@recording is none) == (old @recording is none) }
+
 // Returns a core that's about to run the program, with zero in every name.
 pub fn Core.new(take program: List<Instruction>, config: Config = Config {}) -> Core {
+  claim never panics
+
   Core {
     config,
     decoded: program.map(instruction => decode(instruction, config.eliminates)),
@@ -149,12 +164,18 @@ pub fn Core.counts(self) -> [Int] { @renamer.pool.counts }
 
 // Returns the value in the register that a name has now, or none if it's yet to be computed.
 pub fn Core.value_of(self, name: Name) -> Int? {
-  cell = @cells[@renamer.register_of(name)]
-  if cell.ready_at <= @stats.cycles { cell.value } else { none }
+  claim never panics
+  claim if @is_done() { result is not none }
+
+  proof needs_are_counted(@renamer)
+  prove @renamer.needs(@renamer.register_of(name))
+  @cells[@renamer.register_of(name)].value
 }
 
 // Runs until the program is done, or for this many cycles if that comes first.
 pub fn Core.run(edit self, cycles: Size) {
+  claim never panics except [counter_is_full]
+
   for _ in 0..cycles {
     if @is_done() { return }
     @run_cycle()
@@ -163,6 +184,8 @@ pub fn Core.run(edit self, cycles: Size) {
 
 // Runs one cycle, unless the program is done, and returns what happened in it.
 pub fn Core.step(edit self) -> List<Event> {
+  claim never panics except [counter_is_full]
+
   @recording = Recording { free_count: @renamer.pool.free.size }
   @run(1)
   (@recording.take() else panic("only step ends a recording")).events
@@ -213,20 +236,22 @@ fn Core.retire_finished(edit self) {
   }
 }
 
-inline fn Core.retire_oldest(edit self) {
+fn Core.retire_oldest(edit self) {
   proved require @live() > 0 and @slots[0].is_finished
 
   slot = @slots[0]
   history = @renamer.window[0].history
+  proof needs_are_counted(@renamer)
+  prove if history is :remap(remap) { @renamer.needs(remap.to) }
   match @decoded[slot.address].handling {
-    :eliminate_move => @stats.moves_eliminated += 1
-    :eliminate_zeroing => @stats.zeroings_eliminated += 1
+    :eliminate_move => increment(edit @stats.moves_eliminated)
+    :eliminate_zeroing => increment(edit @stats.zeroings_eliminated)
     :execute | :follow_jump => {}
   }
 
   @slots.pop_front()
   @renamer.retire()
-  @stats.retired += 1
+  increment(edit @stats.retired)
   value = if history is :remap(remap) { @cells[remap.to].value } else { none }
   @note(slot.id, slot.address, :retired(value))
 }
@@ -243,6 +268,8 @@ fn Core.execute(edit self, position: Size) {
 
   entry = @renamer.window[position]
   slot = @slots[position]
+  proof inputs_have_values(self, position)
+  prove @decoded[slot.address] == decode(@program[slot.address], @config.eliminates)
   value = match @program[slot.address] {
     :set(_, number) => number
     :zero(_) => 0
@@ -259,22 +286,29 @@ fn Core.execute(edit self, position: Size) {
 
   :remap(remap) = entry.history else panic("a result is given a register when it's renamed")
   @cells[remap.to].value = value
-  @finish(position)
+  @calendar.remove_first(proof_only(@stats.retired + position))
+  @slots[position].is_finished = true
   @note(slot.id, slot.address, :computed(remap.to, value))
 }
 
-inline fn Core.finish(edit self, position: Size) {
-  proved require @is_next_to_finish(position)
+inline fn Core.finish_branch(edit self, position: Size) {
+  proved require @is_next_to_finish(position) and @is_branch(position)
 
   @calendar.remove_first(proof_only(@stats.retired + position))
   @slots[position].is_finished = true
 }
 
 fn Core.input(self, register: Hidden?) -> Int {
-  @cells[register else panic("decode asks for each name that an instruction reads")].value
+  proved require @has_value(register)
+  claim never panics
+
+  cell = @cells[register else panic("decode asks for each name that an instruction reads")]
+  cell.value else panic("an instruction runs after its inputs are ready")
 }
 
 fn Core.operand(self, operand: Operand, register: Hidden?) -> Int {
+  proved require operand is :number(_) or @has_value(register)
+
   if operand is :number(number) { number } else { @input(register) }
 }
 
@@ -282,11 +316,11 @@ fn Core.operand(self, operand: Operand, register: Hidden?) -> Int {
 fn is_guessed_taken(address: Address, target: Address) -> Bool { target <= address }
 
 fn Core.resolve(edit self, position: Size, is_taken: Bool, target: Address) {
-  proved require @is_next_to_finish(position)
+  proved require @is_next_to_finish(position) and @is_branch(position)
 
   Slot { id, address, .. } = @slots[position]
   if is_taken == is_guessed_taken(address, target) {
-    @finish(position)
+    @finish_branch(position)
     @renamer.confirm(position)
     @note(id, address, :confirmed)
     return
@@ -294,13 +328,13 @@ fn Core.resolve(edit self, position: Size, is_taken: Bool, target: Address) {
 
   // This may interrupt the walk for a younger branch, whose instructions are already canceled.
   while @live_count() > position + 1 {
-    invariant @is_next_to_finish(position)
+    invariant @is_next_to_finish(position) and @is_branch(position)
 
     @cancel_youngest()
   }
 
   @next_address = if is_taken { target } else { address + 1 }
-  @finish(position)
+  @finish_branch(position)
   wrong_count = @slots.size - position - 1
   if @renamer.restore(position) {
     spec slots = @slots.items()
@@ -311,11 +345,11 @@ fn Core.resolve(edit self, position: Size, is_taken: Bool, target: Address) {
     }
 
     @recovery = :restored
-    @stats.restores += 1
+    increment(edit @stats.restores)
     @note(id, address, :restored(wrong_count))
   } else {
     @recovery = :walking(wrong_count)
-    @stats.walks += 1
+    increment(edit @stats.walks)
     @note(id, address, :began_walk(wrong_count))
   }
 }
@@ -327,13 +361,10 @@ fn Core.cancel_youngest(edit self) {
 
   position = @live_count() - 1
   @recovery = :walking(@slots.size - position)
-  @stats.discarded += 1
+  increment(edit @stats.discarded)
   slot = @slots[position]
   if slot.is_finished { return }
   @calendar.cancel_last(slot.finishes_at, proof_only(@stats.retired + position))
-  if @renamer.window[position].history is :remap(remap) {
-    @cells[remap.to].ready_at = Size.largest()
-  }
 }
 
 fn Core.walk_back(edit self, remaining: Size) {
@@ -347,10 +378,10 @@ fn Core.walk_back(edit self, remaining: Size) {
   }
 
   if steps == remaining { @recovery = :idle }
-  @stats.walk_cycles += 1
+  increment(edit @stats.walk_cycles)
 }
 
-inline fn Core.undo_youngest(edit self, remaining: Size) {
+fn Core.undo_youngest(edit self, remaining: Size) {
   proved require @recovery == :walking(remaining) and remaining > 0
 
   slot = @slots.pop_back() else panic("a walk's instructions are in the window")
@@ -370,34 +401,60 @@ fn Core.rename_next(edit self) {
 }
 
 // Returns false if the program has run out, or the instruction has to wait.
-inline fn Core.rename_one(edit self) -> Bool {
+fn Core.rename_one(edit self) -> Bool {
   proved require @recovery is :idle and @calendar.cycle == @stats.cycles + 1
 
   id = @stats.renamed
   address = @next_address
   if address >= @program.size { return false }
   if @slots.size == @config.window {
-    @stats.window_stalls += 1
+    increment(edit @stats.window_stalls)
     @note(id, address, :window_full)
     return false
   }
 
+  proof maps_are_needed(@renamer)
   decoded = @decoded[address]
   entry = @renamer.rename(decoded.request) else {
-    @stats.register_stalls += 1
+    increment(edit @stats.register_stalls)
     @note(id, address, :out_of_registers)
     return false
   }
 
+  prove decoded == decode(@program[address], @config.eliminates)
+  prove decoded.latency >= 1
+  spec maps = (old @renamer).maps
+  spec last = @slots.size
+  prove @renamer.maps[last] == maps[last]
+  prove every at in 0..name_count {
+    @renamer.map[at] == maps[last][at]
+      or (entry.history is :remap(remap) and remap.to == @renamer.map[at])
+  } by {
+    prove @renamer.window.items()[last].history.links(@renamer.maps[last], @renamer.maps[last + 1])
+  }
+
+  prove if entry.history is :remap(remap) { remap.to < @cells.size } by {
+    needs_are_counted(@renamer)
+  }
+
   is_finished = decoded.handling != :execute
+  prove if not is_finished and entry.history is :remap(remap) { not (old @renamer).needs(remap.to) }
+  prove if is_finished and entry.history is :remap(remap) {
+    remap.to == 0 or any at in 0..name_count { maps[last][at] == remap.to }
+  }
+
   var finishes_at = @stats.cycles
   if not is_finished {
-    finishes_at = schedule(edit @cells, entry, @stats.cycles, decoded.latency)
-    @calendar.add(finishes_at, @stats.retired + @slots.size)
+    item = @stats.retired + @slots.size
+    finishes_at = plus(max(finishes_at, inputs_ready_at(@cells, entry)), decoded.latency)
+    @calendar.add(finishes_at, item)
+    if entry.history is :remap(remap) {
+      @cells[remap.to] = Cell { value: none, ready_at: finishes_at, writer: proof_only(item) }
+    }
   }
 
   @slots.push_back(Slot { id, address, finishes_at, is_finished })
-  @stats.renamed += 1
+  increment(edit @stats.renamed)
   @next_address = match @program[address] {
     :jump(target) => target
     :branch(_, _, _, target) if is_guessed_taken(address, target) => target
@@ -409,14 +466,11 @@ inline fn Core.rename_one(edit self) -> Bool {
   true
 }
 
-// Returns the cycle in which the instruction that was just renamed will finish. That's already
-// known, since it waits only for its inputs, and they come from older instructions.
-fn schedule(edit cells: List<Cell>, entry: Entry, cycle: Size, latency: Size) -> Size {
-  var starts_at = cycle
-  if entry.left is some(register) { starts_at = max(starts_at, cells[register].ready_at) }
-  if entry.right is some(register) { starts_at = max(starts_at, cells[register].ready_at) }
-
-  finishes_at = starts_at + latency
-  if entry.history is :remap(remap) { cells[remap.to].ready_at = finishes_at }
-  finishes_at
+// Returns the cycle in which the last of an instruction's inputs has its value. That's known as
+// soon as it's renamed, since they come from older instructions.
+fn inputs_ready_at(cells: [Cell], entry: Entry) -> Size {
+  var cycle: Size = 0
+  if entry.left is some(register) { cycle = cells[register].ready_at }
+  if entry.right is some(register) { cycle = max(cycle, cells[register].ready_at) }
+  cycle
 }

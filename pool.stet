@@ -2,6 +2,7 @@
 
 must only panic explicitly
 
+import ./counter { counter_is_full }
 import ./isa { name_count }
 
 // A hidden register's number. The usual term for one is a physical register.
@@ -67,12 +68,13 @@ pub fn Pool.allocate(edit self) -> Hidden? {
 // Adds a reference to a register that's in use.
 pub fn Pool.hold(edit self, register: Hidden) {
   proved require @count_of(register) > 0
+  claim never panics except [counter_is_full]
   claim @counts.size == old @counts.size
   claim every other: Hidden {
     @count_of(other) == (old self).count_of(other) + Int(other == register)
   }
 
-  @counts[register] += 1
+  @counts[register] = @counts[register].checked_add(1) else counter_is_full()
 }
 
 // Removes a reference, and frees the register if that was its last.

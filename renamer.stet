@@ -8,6 +8,7 @@
 pub module
 
 import ./assembler
+import ./counter { counter_is_full }
 import ./events
 import ./isa
 import ./pipeline
@@ -57,12 +58,15 @@ pub fn run(
   config: Config = Config {},
   max_events: Size = 1_000_000,
 ) -> Report fails TooLong {
+  claim never panics except [counter_is_full]
+
   var core = Core(program, config), log = List<Event>()
   while not core.is_done() {
     log.append(core.step())
     if log.size > max_events { fail TooLong { max_events } }
   }
 
+  prove every name: Name { core.value_of(name) is not none }
   values = Name.all.map(name => core.value_of(name) else panic("every result has retired"))
   Report { program, events: log, stats: core.stats, values }
 }

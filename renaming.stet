@@ -337,7 +337,7 @@ spec fn Entry.references(self, register: Hidden) -> Int {
 }
 
 // Whether this is a true record of how one map became the next.
-spec fn History.links(self, before: RegisterMap, after: RegisterMap) -> Bool {
+pub spec fn History.links(self, before: RegisterMap, after: RegisterMap) -> Bool {
   match self {
     :remap(remap) => every at in 0..name_count {
       if at == Int(remap.name) {
@@ -374,9 +374,35 @@ spec fn Entry.needs(self, register: Hidden) -> Bool {
     or (@history is :checkpoint(saved) and saved.has(register))
 }
 
-proof fn needs_are_counted(renamer: Renamer) {
+pub proof fn needs_are_counted(renamer: Renamer) {
   claim every register: Hidden {
     renamer.needs(register) == (renamer.pool.count_of(register) > 0)
+  }
+}
+
+// Any map that recovery could bring back has all its registers kept for it.
+pub proof fn maps_are_needed(renamer: Renamer) {
+  claim every position in 0..renamer.maps.size {
+    every at in 0..name_count { renamer.needs(renamer.maps[position][at]) }
+  }
+
+  prove every position in 0..renamer.maps.size {
+    every at in 0..name_count { renamer.needs(renamer.maps[position][at]) }
+  } by {
+    register_is_needed(renamer, position, at)
+  }
+}
+
+// A name keeps its register until an instruction displaces it, and then that instruction keeps it.
+proof fn register_is_needed(renamer: Renamer, position: Int, at: Int) {
+  require 0 <= position < renamer.maps.size and 0 <= at < name_count
+  decreases renamer.maps.size - position
+  claim renamer.needs(renamer.maps[position][at])
+
+  if position < renamer.window.size {
+    register_is_needed(renamer, position + 1, at)
+    prove renamer.window.items()[position].history
+      .links(renamer.maps[position], renamer.maps[position + 1])
   }
 }
 

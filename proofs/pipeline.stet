@@ -58,3 +58,71 @@ spec fn lists_unfinished(calendar: Calendar, slots: [Slot], live: Int, retired: 
       }
     }
 }
+
+spec fn Core.is_branch(self, position: Int) -> Bool {
+  0 <= position < @live() and @program[@slots[position].address] is :branch(_, _, _, _)
+}
+
+// Each register in a map has its value, or will get it from an instruction that's before that map.
+spec fn has_writers(
+  cells: [Cell],
+  slots: [Slot],
+  live: Int,
+  renamer: Renamer,
+  retired: Int,
+) -> Bool {
+  live <= slots.size and live <= renamer.window.size and every position in 0..live + 1 {
+    every at in 0..name_count {
+      register = renamer.maps[position][at]
+      register < cells.size
+        and (cells[register].value is not none or {
+          writer = cells[register].writer - retired
+          0 <= writer < position
+            and not slots[writer].is_finished
+            and slots[writer].finishes_at == cells[register].ready_at
+            and renamer.window.items()[writer].history is :remap(remap)
+            and remap.to == register
+        })
+    }
+  }
+}
+
+// Each instruction that's still to run is due after its inputs, and has its result's register to
+// itself.
+spec fn is_scheduled(
+  cells: [Cell],
+  slots: [Slot],
+  live: Int,
+  renamer: Renamer,
+  retired: Int,
+) -> Bool {
+  live <= slots.size and live <= renamer.window.size and every position in 0..live {
+    entry = renamer.window.items()[position]
+    slots[position].is_finished
+      or (ready_at(cells, entry.left) < slots[position].finishes_at
+        and ready_at(cells, entry.right) < slots[position].finishes_at
+        and if entry.history is :remap(remap) {
+          remap.to < cells.size
+            and cells[remap.to].value is none
+            and cells[remap.to].writer == retired + position
+        })
+  }
+}
+
+spec fn ready_at(cells: [Cell], input: Hidden?) -> Int {
+  if input is some(register) and register < cells.size { cells[register].ready_at } else { 0 }
+}
+
+spec fn Core.has_value(self, input: Hidden?) -> Bool {
+  input is some(register) and register < @cells.size and @cells[register].value is not none
+}
+
+// An input's writer would be due in an earlier cycle, and nothing is.
+proof fn inputs_have_values(core: Core, position: Int) {
+  require core.calendar.is_due(core.calendar.cycle, core.stats.retired + position)
+  claim 0 <= position < core.live()
+  claim core.renamer.window.items()[position].left is none
+    or core.has_value(core.renamer.window.items()[position].left)
+  claim core.renamer.window.items()[position].right is none
+    or core.has_value(core.renamer.window.items()[position].right)
+}
