@@ -133,7 +133,7 @@ pub spec fn Calendar.is_due(self, cycle: Int, item: Int) -> Bool {
 }
 
 spec fn Calendar.items(self, cycle: Int) -> [Size] {
-  if not (0 <= cycle - @cycle < @lists.size) { return [] }
+  if not (0 <= cycle - @cycle < @lists.items().size) { return [] }
   list = @lists.items()[cycle - @cycle]
   if cycle == @cycle { list[min(@removed, list.size)..] } else { list }
 }

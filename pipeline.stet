@@ -7,6 +7,7 @@ import ./calendar { Calendar }
 import ./counter { counter_is_full, increment, plus }
 import ./events { Action, Event }
 import ./isa { Address, Instruction, Name, Operand, name_count }
+import ./meaning { State, ends_after, state_after }
 import ./pool { Hidden, RegisterCount }
 import ./renaming { Entry, RegisterMap, Renamer, Request, maps_are_needed, needs_are_counted }
 
@@ -66,6 +67,8 @@ type Cell {
   ready_at: Size = 0,
   // The calendar's item for the last instruction that was given this register.
   writer: ProofOnly<Size> = proof_only(0),
+  // The value that the register has, or will have.
+  promised: ProofOnly<Int> = proof_only(0),
 }
 
 // The events of the current cycle, and the number of registers that were free after the last.
@@ -84,6 +87,8 @@ pub type Core {
   next_address: Address = 0,
   recovery: Recovery = :idle,
   recording: Recording? = none,
+  // The program's state before each instruction that hasn't been canceled, and after the last.
+  path: ProofOnly<List<State>>,
 }
   // The core has the sizes that it was given, and never outgrows them.
   claim @cells.size == @config.registers and @renamer.pool.counts.size == @config.registers
@@ -101,11 +106,28 @@ pub type Core {
   claim has_writers(@cells, @slots.items(), @live(), @renamer, @stats.retired)
   claim is_scheduled(@cells, @slots.items(), @live(), @renamer, @stats.retired)
 
+  // What has retired is just what the program would have done, one instruction at a time. The rest
+  // goes on from there, except that a branch that's still to run may have been guessed wrong.
+  claim @path.size == @live() + 1 and @path[@live()].address == @next_address
+  claim @path[0] == state_after(@program, @stats.retired)
+  claim @stats.retired == 0 or state_after(@program, @stats.retired - 1).address < @program.size
+  claim follows_program(@path, @slots.items(), @program)
+
+  // At each of those points, every name's register has that name's value, or will have.
+  claim maps_hold_values(@path, @renamer.maps, @cells)
+  claim every cell in @cells { cell.value is none or cell.value == cell.promised }
+
+  // A register that's needed never loses its value. A whole cycle may free one and then reuse it,
+  // so this is about each action in a cycle.
+  claim every method except [run, step, run_cycle] { keeps_needed_values(old self, self) }
+
+  claim every method { @program == old @program and @config == old @config }
   claim every method except [step] { (@recording is none) == (old @recording is none) }
 
 // Returns a core that's about to run the program, with zero in every name.
 pub fn Core.new(take program: List<Instruction>, config: Config = Config {}) -> Core {
   claim never panics
+  claim result.program == program and result.config == config and result.stats == Stats {}
 
   Core {
     config,
@@ -113,6 +135,7 @@ pub fn Core.new(take program: List<Instruction>, config: Config = Config {}) -> 
     program,
     renamer: Renamer(config.registers, config.checkpoints),
     cells: List.filled(config.registers, Cell {}),
+    path: proof_only([state_after(program, 0)]),
   }
 }
 
@@ -155,7 +178,11 @@ fn name_in(operand: Operand) -> Name? {
 }
 
 // Says whether the program has ended, and all of its instructions have retired.
-pub fn Core.is_done(self) -> Bool { @next_address >= @program.size and @slots.is_empty() }
+pub fn Core.is_done(self) -> Bool {
+  claim if result { ends_after(@program, @stats.retired) }
+
+  @next_address >= @program.size and @slots.is_empty()
+}
 
 pub fn Core.register_of(self, name: Name) -> Hidden { @renamer.register_of(name) }
 
@@ -165,7 +192,9 @@ pub fn Core.counts(self) -> [Int] { @renamer.pool.counts }
 // Returns the value in the register that a name has now, or none if it's yet to be computed.
 pub fn Core.value_of(self, name: Name) -> Int? {
   claim never panics
-  claim if @is_done() { result is not none }
+  claim if @is_done() {
+    result == state_after(@program, @stats.retired).value_of(name)
+  }
 
   proof needs_are_counted(@renamer)
   prove @renamer.needs(@renamer.register_of(name))
@@ -251,6 +280,7 @@ fn Core.retire_oldest(edit self) {
 
   @slots.pop_front()
   @renamer.retire()
+  @path = proof_only(@path[1..])
   increment(edit @stats.retired)
   value = if history is :remap(remap) { @cells[remap.to].value } else { none }
   @note(slot.id, slot.address, :retired(value))
@@ -285,6 +315,12 @@ fn Core.execute(edit self, position: Size) {
   }
 
   :remap(remap) = entry.history else panic("a result is given a register when it's renamed")
+  prove value == @cells[remap.to].promised by {
+    prove @path[position + 1].values == @path[position].after(@program[slot.address]).values
+    prove @renamer.maps[position + 1][Int(remap.name)] == remap.to
+    prove @cells[remap.to].promised == @path[position + 1].value_of(remap.name)
+  }
+
   @cells[remap.to].value = value
   @calendar.remove_first(proof_only(@stats.retired + position))
   @slots[position].is_finished = true
@@ -293,6 +329,7 @@ fn Core.execute(edit self, position: Size) {
 
 inline fn Core.finish_branch(edit self, position: Size) {
   proved require @is_next_to_finish(position) and @is_branch(position)
+  proved require @path[position + 1] == @path[position].after(@program[@slots[position].address])
 
   @calendar.remove_first(proof_only(@stats.retired + position))
   @slots[position].is_finished = true
@@ -317,6 +354,7 @@ fn is_guessed_taken(address: Address, target: Address) -> Bool { target <= addre
 
 fn Core.resolve(edit self, position: Size, is_taken: Bool, target: Address) {
   proved require @is_next_to_finish(position) and @is_branch(position)
+  proved require @goes(position, is_taken, target)
 
   Slot { id, address, .. } = @slots[position]
   if is_taken == is_guessed_taken(address, target) {
@@ -329,11 +367,14 @@ fn Core.resolve(edit self, position: Size, is_taken: Bool, target: Address) {
   // This may interrupt the walk for a younger branch, whose instructions are already canceled.
   while @live_count() > position + 1 {
     invariant @is_next_to_finish(position) and @is_branch(position)
+    invariant @goes(position, is_taken, target) and @slots[position].address == address
+    invariant keeps_needed_values(old self, self) and @cells == old @cells
 
     @cancel_youngest()
   }
 
   @next_address = if is_taken { target } else { address + 1 }
+  @path = proof_only(@path[..position + 1] + [@path[position].after(@program[address])])
   @finish_branch(position)
   wrong_count = @slots.size - position - 1
   if @renamer.restore(position) {
@@ -363,6 +404,8 @@ fn Core.cancel_youngest(edit self) {
   @recovery = :walking(@slots.size - position)
   increment(edit @stats.discarded)
   slot = @slots[position]
+  @next_address = slot.address
+  @path = proof_only(@path[..position + 1])
   if slot.is_finished { return }
   @calendar.cancel_last(slot.finishes_at, proof_only(@stats.retired + position))
 }
@@ -395,6 +438,10 @@ fn Core.rename_next(edit self) {
 
   for _ in 0..@config.width {
     invariant @recovery is :idle and @calendar.cycle == @stats.cycles + 1
+    invariant keeps_needed_values(old self, self)
+    invariant every register: Hidden {
+      if (old @renamer).needs(register) { @renamer.needs(register) }
+    }
 
     if not @rename_one() { return }
   }
@@ -403,6 +450,12 @@ fn Core.rename_next(edit self) {
 // Returns false if the program has run out, or the instruction has to wait.
 fn Core.rename_one(edit self) -> Bool {
   proved require @recovery is :idle and @calendar.cycle == @stats.cycles + 1
+
+  // Overwriting a name never changes another's value, even one that shared its register.
+  claim every other: Name {
+    (@program.get(old @next_address) is some(instruction) and writes(instruction, other))
+      or @value_of(other) == (old self).value_of(other)
+  }
 
   id = @stats.renamed
   address = @next_address
@@ -425,6 +478,7 @@ fn Core.rename_one(edit self) -> Bool {
   prove decoded.latency >= 1
   spec maps = (old @renamer).maps
   spec last = @slots.size
+  spec state = @path[last].after(@program[address])
   prove @renamer.maps[last] == maps[last]
   prove every at in 0..name_count {
     @renamer.map[at] == maps[last][at]
@@ -449,7 +503,12 @@ fn Core.rename_one(edit self) -> Bool {
     finishes_at = plus(max(finishes_at, inputs_ready_at(@cells, entry)), decoded.latency)
     @calendar.add(finishes_at, item)
     if entry.history is :remap(remap) {
-      @cells[remap.to] = Cell { value: none, ready_at: finishes_at, writer: proof_only(item) }
+      @cells[remap.to] = Cell {
+        value: none,
+        ready_at: finishes_at,
+        writer: proof_only(item),
+        promised: proof_only(state.value_of(remap.name)),
+      }
     }
   }
 
@@ -460,6 +519,30 @@ fn Core.rename_one(edit self) -> Bool {
     :branch(_, _, _, target) if is_guessed_taken(address, target) => target
     else => address + 1
   }
+
+  prove every position in 0..last + 1 {
+    every at in 0..name_count {
+      identical(@cells[maps[position][at]], (old @cells)[maps[position][at]])
+    }
+  }
+
+  prove every at in 0..name_count { @cells[@renamer.map[at]].promised == state.values.all[at] } by {
+    prove every each_at in 0..name_count {
+      (old @cells)[maps[last][each_at]].promised == @path[last].values.all[each_at]
+    }
+
+    prove @renamer.window.items()[last].history.links(maps[last], @renamer.map)
+    decoding_is_right(@program[address], @config.eliminates, @path[last])
+    prove if decoded.request.effect is :write(name, placement) {
+      entry.history is :remap(remap)
+        and remap.name == name
+        and @cells[remap.to].promised == state.value_of(name)
+    } by {
+      if decoded.request.effect is :write(_, placement) { cases placement }
+    }
+  }
+
+  @path = proof_only(@path + [State { ..state, address: @next_address }])
 
   is_eliminated = decoded.handling is :eliminate_move | :eliminate_zeroing
   @note(id, address, if is_eliminated { :eliminated(entry) } else { :renamed(entry) })
@@ -473,4 +556,11 @@ fn inputs_ready_at(cells: [Cell], entry: Entry) -> Size {
   if entry.left is some(register) { cycle = cells[register].ready_at }
   if entry.right is some(register) { cycle = max(cycle, cells[register].ready_at) }
   cycle
+}
+
+// At every point in a run, even an endless one, each name's register in the map of retired
+// instructions has the value that running them one at a time would give that name.
+pub proof fn retired_values_are_right(core: Core, name: Name) {
+  claim core.cells[core.renamer.maps[0][Int(name)]].value
+    == state_after(core.program, core.stats.retired).value_of(name)
 }

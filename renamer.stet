@@ -11,6 +11,7 @@ import ./assembler
 import ./counter { counter_is_full }
 import ./events
 import ./isa
+import ./meaning { ends_after, state_after }
 import ./pipeline
 import ./pool
 import ./renaming
@@ -60,13 +61,21 @@ pub fn run(
 ) -> Report fails TooLong {
   claim never panics except [counter_is_full]
 
+  // On any core, the program gives the answers that it would if it ran one instruction at a time.
+  claim if succeeds {
+    ends_after(program, result.stats.retired) and every name: Name {
+      result.value_of(name) == state_after(program, result.stats.retired).value_of(name)
+    }
+  }
+
   var core = Core(program, config), log = List<Event>()
   while not core.is_done() {
     log.append(core.step())
     if log.size > max_events { fail TooLong { max_events } }
   }
 
-  prove every name: Name { core.value_of(name) is not none }
+  prove core.is_done()
+  prove every name in Name.all { core.value_of(name) is not none }
   values = Name.all.map(name => core.value_of(name) else panic("every result has retired"))
   Report { program, events: log, stats: core.stats, values }
 }

@@ -116,6 +116,13 @@ pub fn Renamer.rename(edit self, request: Request) -> Entry? {
     not (old self).needs(@map[Int(name)])
   }
 
+  claim every register: Hidden {
+    if (old self).needs(register) { @needs(register) }
+  } by {
+    needs_are_counted(old self)
+    needs_are_counted(self)
+  }
+
   proof needs_are_counted(self)
   proof idle_core_has_a_free_register(self)
 

@@ -126,3 +126,74 @@ proof fn inputs_have_values(core: Core, position: Int) {
   claim core.renamer.window.items()[position].right is none
     or core.has_value(core.renamer.window.items()[position].right)
 }
+
+// Each instruction leads to the next state, apart from the guess at a branch that's still to run.
+spec fn follows_program(path: [State], slots: [Slot], program: [Instruction]) -> Bool {
+  path.size <= slots.size + 1 and every position in 0..path.size - 1 {
+    address = slots[position].address
+    address == path[position].address and address < program.size and {
+      next = path[position].after(program[address])
+      path[position + 1].values == next.values
+        and (path[position + 1].address == next.address
+          or (not slots[position].is_finished
+            and program[address] is :branch(_, _, _, target)
+            and path[position + 1].address
+              == if is_guessed_taken(address, target) { target } else { address + 1 }))
+    }
+  }
+}
+
+spec fn maps_hold_values(path: [State], maps: [RegisterMap], cells: [Cell]) -> Bool {
+  path.size <= maps.size and every position in 0..path.size {
+    every at in 0..name_count {
+      maps[position][at] < cells.size
+        and cells[maps[position][at]].promised == path[position].values.all[at]
+    }
+  }
+}
+
+spec fn keeps_needed_values(before: Core, after: Core) -> Bool {
+  after.cells.size == before.cells.size and every register: Hidden {
+    if before.renamer.needs(register) and before.has_value(register) {
+      after.cells[register].value == before.cells[register].value
+    }
+  }
+}
+
+// Whether this is the way that the program really goes at a branch, and that's its target.
+spec fn Core.goes(self, position: Int, is_taken: Bool, target: Int) -> Bool {
+  @is_branch(position) and {
+    address = @slots[position].address
+    @program[address] is :branch(_, _, _, written)
+      and written == target
+      and @path[position].after(@program[address]).address
+        == if is_taken { target } else { address + 1 }
+  }
+}
+
+spec fn writes(instruction: Instruction, name: Name) -> Bool {
+  instruction is :set(written, _) | :zero(written) | :move(written, _) | :compute(_, written, _, _)
+    and written == name
+}
+
+// An instruction changes only the name that it's decoded to write, and one that's eliminated gives
+// that name just what sharing a register would.
+proof fn decoding_is_right(instruction: Instruction, eliminates: Bool, state: State) {
+  spec decoded = decode(instruction, eliminates)
+  spec next = state.after(instruction)
+  claim if decoded.request.effect is :write(name, placement) {
+    writes(instruction, name)
+      and (placement is :fresh) == (decoded.handling is :execute)
+      and every at in 0..name_count {
+        at == Int(name) or next.values.all[at] == state.values.all[at]
+      }
+  } else {
+    next.values == state.values
+  }
+
+  claim if decoded.request.effect is :write(name, :shared_with(source)) {
+    next.value_of(name) == state.value_of(source)
+  }
+
+  claim if decoded.request.effect is :write(name, :zero) { next.value_of(name) == 0 }
+}
