@@ -106,6 +106,9 @@ pub type Core {
   claim has_writers(@cells, @slots.items(), @live(), @renamer, @stats.retired)
   claim is_scheduled(@cells, @slots.items(), @live(), @renamer, @stats.retired)
 
+  claim is_prompt(@cells, @slots.items(), @live(), @renamer, @calendar.cycle)
+  claim every cell in @cells { cell.value is none or cell.ready_at <= @calendar.cycle }
+
   // What has retired is just what the program would have done, one instruction at a time. The rest
   // goes on from there, except that a branch that's still to run may have been guessed wrong.
   claim @path.size == @live() + 1 and @path[@live()].address == @next_address
@@ -204,11 +207,23 @@ pub fn Core.value_of(self, name: Name) -> Int? {
 // Runs until the program is done, or for this many cycles if that comes first.
 pub fn Core.run(edit self, cycles: Size) {
   claim never panics except [counter_is_full]
+  claim terminates
 
-  for _ in 0..cycles {
+  // No stall lasts for ever. At worst, a whole window is undone and then a division has to run.
+  claim if cycles >= @config.window + 15 { @is_done() or @stats.retired > old @stats.retired }
+
+  proof wait_is_short(self)
+  for passed in 0..cycles {
+    invariant @stats.retired >= old @stats.retired
+    invariant @is_done()
+      or @stats.retired > old @stats.retired
+      or @wait() <= @config.window + 15 - passed
+
     if @is_done() { return }
     @run_cycle()
   }
+
+  proof wait_is_short(self)
 }
 
 // Runs one cycle, unless the program is done, and returns what happened in it.
@@ -242,6 +257,9 @@ inline fn Core.note(edit self, id: Size, address: Address, action: Action) {
 
 // The stages run last to first, so that an instruction passes through at most one in a cycle.
 fn Core.run_cycle(edit self) {
+  claim @stats.retired >= old @stats.retired
+  claim (old self).is_done() or @stats.retired > old @stats.retired or @wait() < (old self).wait()
+
   @stats.cycles = @calendar.cycle
   @retire_finished()
   @finish_due()
@@ -251,6 +269,8 @@ fn Core.run_cycle(edit self) {
     :restored => @recovery = :idle
     :walking(remaining) => @walk_back(remaining)
   }
+
+  proof wait_is_short(self)
 }
 
 // Returns the number of instructions in the window that aren't waiting to be undone.
@@ -259,7 +279,16 @@ fn Core.live_count(self) -> Size {
 }
 
 fn Core.retire_finished(edit self) {
-  for _ in 0..@config.width {
+  spec can_retire = (old self).live() > 0 and (old @slots)[0].is_finished
+  claim if can_retire { @stats.retired > old @stats.retired } else { identical(self, old self) }
+
+  for step in 0..@config.width {
+    invariant if step == 0 {
+      identical(self, old self)
+    } else {
+      can_retire and @stats.retired > old @stats.retired
+    }
+
     if @live_count() == 0 or not @slots[0].is_finished { return }
     @retire_oldest()
   }
@@ -288,13 +317,29 @@ fn Core.retire_oldest(edit self) {
 
 fn Core.finish_due(edit self) {
   claim every item: Int { not @calendar.is_due(@calendar.cycle, item) }
+  claim keeps_oldest(old self, self)
+  claim if (old self).live() == 0 { identical(self, old self) }
+  claim terminates
 
   // A wrong branch takes younger instructions out of the list as this goes through it.
-  while @calendar.first_due() is some(item) { @execute(item - @stats.retired) }
+  spec var reached = 0
+  while @calendar.first_due() is some(item) {
+    invariant keeps_oldest(old self, self)
+    invariant if (old self).live() == 0 { identical(self, old self) }
+    invariant every other: Int {
+      if @calendar.is_due(@calendar.cycle, other) { other >= reached }
+    }
+
+    decreases @stats.renamed - reached
+
+    @execute(item - @stats.retired)
+    spec reached = item + 1
+  }
 }
 
 fn Core.execute(edit self, position: Size) {
   proved require @is_next_to_finish(position)
+  claim keeps_oldest(old self, self) and @has_passed(position)
 
   entry = @renamer.window[position]
   slot = @slots[position]
@@ -355,6 +400,7 @@ fn is_guessed_taken(address: Address, target: Address) -> Bool { target <= addre
 fn Core.resolve(edit self, position: Size, is_taken: Bool, target: Address) {
   proved require @is_next_to_finish(position) and @is_branch(position)
   proved require @goes(position, is_taken, target)
+  claim keeps_oldest(old self, self) and @has_passed(position)
 
   Slot { id, address, .. } = @slots[position]
   if is_taken == is_guessed_taken(address, target) {
@@ -368,7 +414,8 @@ fn Core.resolve(edit self, position: Size, is_taken: Bool, target: Address) {
   while @live_count() > position + 1 {
     invariant @is_next_to_finish(position) and @is_branch(position)
     invariant @goes(position, is_taken, target) and @slots[position].address == address
-    invariant keeps_needed_values(old self, self) and @cells == old @cells
+    invariant @cells == old @cells and keeps_oldest(old self, self)
+    decreases @live()
 
     @cancel_youngest()
   }
@@ -399,6 +446,7 @@ fn Core.resolve(edit self, position: Size, is_taken: Bool, target: Address) {
 // canceled first, since it's the last in its cycle's list.
 fn Core.cancel_youngest(edit self) {
   proved require @live() > 0
+  claim @live() == (old self).live() - 1
 
   position = @live_count() - 1
   @recovery = :walking(@slots.size - position)
@@ -412,10 +460,13 @@ fn Core.cancel_youngest(edit self) {
 
 fn Core.walk_back(edit self, remaining: Size) {
   proved require @recovery == :walking(remaining)
+  claim keeps_oldest(old self, self) and @live() == (old self).live()
+  claim @recovery is :idle or (@recovery is :walking(left) and 0 < left < remaining)
 
   steps = min(remaining, @config.width)
   for step in 0..steps {
     invariant @recovery is :walking(left) and left == remaining - step
+    invariant keeps_oldest(old self, self) and @live() == (old self).live()
 
     @undo_youngest(remaining - step)
   }
@@ -435,8 +486,12 @@ fn Core.undo_youngest(edit self, remaining: Size) {
 
 fn Core.rename_next(edit self) {
   proved require @recovery is :idle and @calendar.cycle == @stats.cycles + 1
+  claim keeps_oldest(old self, self)
+  claim (old self).is_done() or @live() > 0
 
-  for _ in 0..@config.width {
+  for step in 0..@config.width {
+    invariant keeps_oldest(old self, self)
+    invariant if step == 0 { identical(self, old self) } else { @live() > 0 }
     invariant @recovery is :idle and @calendar.cycle == @stats.cycles + 1
     invariant keeps_needed_values(old self, self)
     invariant every register: Hidden {
@@ -450,6 +505,10 @@ fn Core.rename_next(edit self) {
 // Returns false if the program has run out, or the instruction has to wait.
 fn Core.rename_one(edit self) -> Bool {
   proved require @recovery is :idle and @calendar.cycle == @stats.cycles + 1
+
+  claim keeps_oldest(old self, self)
+  claim (old self).is_done() or @live() > 0
+  claim if result { @live() > 0 }
 
   // Overwriting a name never changes another's value, even one that shared its register.
   claim every other: Name {
@@ -475,7 +534,7 @@ fn Core.rename_one(edit self) -> Bool {
   }
 
   prove decoded == decode(@program[address], @config.eliminates)
-  prove decoded.latency >= 1
+  prove 1 <= decoded.latency <= 12
   spec maps = (old @renamer).maps
   spec last = @slots.size
   spec state = @path[last].after(@program[address])

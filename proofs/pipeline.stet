@@ -197,3 +197,46 @@ proof fn decoding_is_right(instruction: Instruction, eliminates: Bool, state: St
 
   claim if decoded.request.effect is :write(name, :zero) { next.value_of(name) == 0 }
 }
+
+// No instruction is due more than a division's time after it could start.
+spec fn is_prompt(cells: [Cell], slots: [Slot], live: Int, renamer: Renamer, cycle: Int) -> Bool {
+  live <= slots.size and live <= renamer.window.size and every position in 0..live {
+    entry = renamer.window.items()[position]
+    slots[position].is_finished
+      or slots[position].finishes_at
+        <= max(cycle, max(ready_at(cells, entry.left), ready_at(cells, entry.right))) + 12
+  }
+}
+
+// The most cycles that can pass before an instruction retires. Each cycle lowers it until one does.
+spec fn Core.wait(self) -> Int {
+  if @live() > 0 {
+    return if @slots[0].is_finished { 1 } else { @slots[0].finishes_at - @calendar.cycle + 2 }
+  }
+
+  match @recovery {
+    :idle => 15
+    :restored => 16
+    :walking(remaining) => 15 + max(remaining, 1)
+  }
+}
+
+// The oldest instruction's inputs all have their values, so it has only its own latency to wait.
+proof fn wait_is_short(core: Core) {
+  claim 1 <= core.wait() <= core.config.window + 15
+  claim if core.live() > 0 { core.wait() <= 14 }
+}
+
+spec fn keeps_oldest(before: Core, after: Core) -> Bool {
+  before.live() == 0
+    or (after.live() > 0
+      and after.slots[0].finishes_at == before.slots[0].finishes_at
+      and (after.slots[0].is_finished or not before.slots[0].is_finished))
+}
+
+// Whether all that's still due in this cycle is younger than the instruction at this position.
+spec fn Core.has_passed(self, position: Int) -> Bool {
+  every item: Int {
+    if @calendar.is_due(@calendar.cycle, item) { item > @stats.retired + position }
+  }
+}
