@@ -411,13 +411,13 @@ fn Core.resolve(edit self, position: Size, is_taken: Bool, target: Address) {
   }
 
   // This may interrupt the walk for a younger branch, whose instructions are already canceled.
-  while @live_count() > position + 1 {
+  for younger in reverse position + 1..@live_count() {
+    invariant @live() == younger
     invariant @is_next_to_finish(position) and @is_branch(position)
     invariant @goes(position, is_taken, target) and @slots[position].address == address
     invariant @cells == old @cells and keeps_oldest(old self, self)
-    decreases @live()
 
-    @cancel_youngest()
+    @cancel(younger)
   }
 
   @next_address = if is_taken { target } else { address + 1 }
@@ -444,11 +444,9 @@ fn Core.resolve(edit self, position: Size, is_taken: Bool, target: Address) {
 
 // Stops an instruction from ever running, and leaves it to be undone. The youngest has to be
 // canceled first, since it's the last in its cycle's list.
-fn Core.cancel_youngest(edit self) {
-  proved require @live() > 0
-  claim @live() == (old self).live() - 1
+fn Core.cancel(edit self, position: Size) {
+  proved require position == @live() - 1
 
-  position = @live_count() - 1
   @recovery = :walking(@slots.size - position)
   increment(edit @stats.discarded)
   slot = @slots[position]
