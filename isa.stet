@@ -43,6 +43,27 @@ pub fn Operation.apply(self, left: Int, right: Int) -> Int {
   }
 }
 
+// The core and meaning.stet both use apply, so it's checked here against exact arithmetic.
+pub proof fn arithmetic_wraps(left: Int, right: Int) {
+  claim (Operation.add.apply(left, right) - (left + right)) % (1 << 64) == 0
+  claim (Operation.sub.apply(left, right) - (left - right)) % (1 << 64) == 0
+  claim (Operation.mul.apply(left, right) - left * right) % (1 << 64) == 0
+}
+
+pub proof fn division_rounds_toward_zero(left: Int, right: Int) {
+  spec quotient = Operation.div.apply(left, right)
+  spec remainder = Operation.rem.apply(left, right)
+  claim if right == 0 {
+    quotient == -1 and remainder == left
+  } else if left == Int.min_value() and right == -1 {
+    quotient == left and remainder == 0
+  } else {
+    quotient * right + remainder == left
+      and max(remainder, -remainder) < max(right, -right)
+      and (remainder == 0 or (remainder < 0) == (left < 0))
+  }
+}
+
 pub fn Condition.holds(self, left: Int, right: Int) -> Bool {
   match self {
     :beq => left == right

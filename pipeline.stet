@@ -229,6 +229,7 @@ pub fn Core.run(edit self, cycles: Size) {
 // Runs one cycle, unless the program is done, and returns what happened in it.
 pub fn Core.step(edit self) -> List<Event> {
   claim never panics except [counter_is_full]
+  claim terminates
 
   @recording = Recording { free_count: @renamer.pool.free.size }
   @run(1)

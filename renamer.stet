@@ -50,7 +50,11 @@ pub TooLong is Shown {
 }
 
 // Reads a program from assembly text, which README.md describes.
-pub fn assemble(source: Str) -> List<Instruction> fails AssemblyError { assembler.assemble(source) }
+pub fn assemble(source: Str) -> List<Instruction> fails AssemblyError {
+  claim never panics
+
+  assembler.assemble(source)
+}
 
 // Runs a program to its end, and returns all that happened. Every event is kept, so max_events is
 // what stops an endless loop from filling the memory.
