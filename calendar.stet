@@ -50,7 +50,6 @@ fn Calendar.extend_to(edit self, cycle: Size) {
   claim every when: Int { @items(when) == (old self).items(when) }
 
   while @lists.size <= cycle - @cycle {
-    invariant every at, list in @lists.items() { list == ((old @lists).items().get(at) else []) }
     invariant @lists.size >= old @lists.size
 
     @lists.push_back([])
@@ -68,8 +67,6 @@ pub fn Calendar.cancel_last(edit self, cycle: Size, item: ProofOnly<Size>) {
 
   spec items = @items(cycle)
   prove @is_due(cycle, items[items.size - 1])
-  proof ends_are_unique(items)
-  prove items[items.size - 1] == item
   _ = @lists[cycle - @cycle].pop() else never
   prove every when: Int {
     @items(when) == if when == cycle { items[..items.size - 1] } else { (old self).items(when) }
@@ -100,8 +97,6 @@ pub fn Calendar.remove_first(edit self, item: ProofOnly<Size>) {
 
   spec items = @items(@cycle)
   prove @is_due(@cycle, items[0])
-  proof ends_are_unique(items)
-  prove items[0] == item
   @removed += 1
   prove every when: Int {
     @items(when) == if when == @cycle { items[1..] } else { (old self).items(when) }
@@ -123,7 +118,6 @@ pub fn Calendar.advance(edit self) {
   @lists.push_back(past)
   @removed = 0
   increment(edit @cycle)
-  prove every when: Int { @items(when) == (old self).items(when) }
 }
 
 // The claims above are written in terms of these definitions, which are never compiled.
@@ -151,10 +145,4 @@ spec fn is_rising(items: [Size]) -> Bool {
   every later in 0..items.size {
     every earlier in 0..later { items[earlier] < items[later] }
   }
-}
-
-proof fn ends_are_unique(items: [Size]) {
-  require items.size > 0 and is_rising(items)
-  claim items[1..].count(other => other == items[0]) == 0
-  claim items[..items.size - 1].count(other => other == items[items.size - 1]) == 0
 }

@@ -9,7 +9,9 @@ import ./events { Action, Event }
 import ./isa { Address, Instruction, Name, Operand, name_count }
 import ./meaning { State, ends_after, state_after }
 import ./pool { Hidden, RegisterCount }
-import ./renaming { Entry, RegisterMap, Renamer, Request, maps_are_needed, needs_are_counted }
+import ./renaming {
+  Effect, Entry, History, RegisterMap, Renamer, Request, maps_are_needed, needs_are_counted,
+}
 
 pub type WindowSize = Size where it >= 1
 
@@ -106,6 +108,7 @@ pub type Core {
   claim has_writers(@cells, @slots.items(), @live(), @renamer, @stats.retired)
   claim is_scheduled(@cells, @slots.items(), @live(), @renamer, @stats.retired)
 
+  // Nothing is due later than it has to be, which is why a stall ends.
   claim is_prompt(@cells, @slots.items(), @live(), @renamer, @calendar.cycle)
   claim every cell in @cells { cell.value is none or cell.ready_at <= @calendar.cycle }
 
@@ -209,7 +212,7 @@ pub fn Core.run(edit self, cycles: Size) {
   claim never panics except [counter_is_full]
   claim terminates
 
-  // No stall lasts for ever. At worst, a whole window is undone and then a division has to run.
+  // No stall lasts forever. At worst, a whole window is undone and then a division has to run.
   claim if cycles >= @config.window + 15 { @is_done() or @stats.retired > old @stats.retired }
 
   proof wait_is_short(self)
@@ -326,6 +329,7 @@ fn Core.finish_due(edit self) {
   spec var reached = 0
   while @calendar.first_due() is some(item) {
     invariant keeps_oldest(old self, self)
+    invariant keeps_values(old @cells, @cells)
     invariant if (old self).live() == 0 { identical(self, old self) }
     invariant every other: Int {
       if @calendar.is_due(@calendar.cycle, other) { other >= reached }
@@ -341,6 +345,9 @@ fn Core.finish_due(edit self) {
 fn Core.execute(edit self, position: Size) {
   proved require @is_next_to_finish(position)
   claim keeps_oldest(old self, self) and @has_passed(position)
+
+  // A result never goes to a register that already has a value.
+  claim keeps_values(old @cells, @cells)
 
   entry = @renamer.window[position]
   slot = @slots[position]
@@ -376,6 +383,7 @@ fn Core.execute(edit self, position: Size) {
 inline fn Core.finish_branch(edit self, position: Size) {
   proved require @is_next_to_finish(position) and @is_branch(position)
   proved require @path[position + 1] == @path[position].after(@program[@slots[position].address])
+  claim @has_passed(position)
 
   @calendar.remove_first(proof_only(@stats.retired + position))
   @slots[position].is_finished = true
@@ -491,7 +499,6 @@ fn Core.rename_next(edit self) {
   for step in 0..@config.width {
     invariant keeps_oldest(old self, self)
     invariant if step == 0 { identical(self, old self) } else { @live() > 0 }
-    invariant @recovery is :idle and @calendar.cycle == @stats.cycles + 1
     invariant keeps_needed_values(old self, self)
     invariant every register: Hidden {
       if (old @renamer).needs(register) { @renamer.needs(register) }
@@ -504,7 +511,6 @@ fn Core.rename_next(edit self) {
 // Returns false if the program has run out, or the instruction has to wait.
 fn Core.rename_one(edit self) -> Bool {
   proved require @recovery is :idle and @calendar.cycle == @stats.cycles + 1
-
   claim keeps_oldest(old self, self)
   claim (old self).is_done() or @live() > 0
   claim if result { @live() > 0 }
@@ -532,29 +538,13 @@ fn Core.rename_one(edit self) -> Bool {
     return false
   }
 
-  prove decoded == decode(@program[address], @config.eliminates)
-  prove 1 <= decoded.latency <= 12
   spec maps = (old @renamer).maps
   spec last = @slots.size
   spec state = @path[last].after(@program[address])
-  prove @renamer.maps[last] == maps[last]
-  prove every at in 0..name_count {
-    @renamer.map[at] == maps[last][at]
-      or (entry.history is :remap(remap) and remap.to == @renamer.map[at])
-  } by {
-    prove @renamer.window.items()[last].history.links(@renamer.maps[last], @renamer.maps[last + 1])
-  }
-
-  prove if entry.history is :remap(remap) { remap.to < @cells.size } by {
-    needs_are_counted(@renamer)
-  }
+  prove is_placed(entry.history, decoded.request.effect, old @renamer)
+  proof decoding_is_right(@program[address], @config.eliminates, @path[last])
 
   is_finished = decoded.handling != :execute
-  prove if not is_finished and entry.history is :remap(remap) { not (old @renamer).needs(remap.to) }
-  prove if is_finished and entry.history is :remap(remap) {
-    remap.to == 0 or any at in 0..name_count { maps[last][at] == remap.to }
-  }
-
   var finishes_at = @stats.cycles
   if not is_finished {
     item = @stats.retired + @slots.size
@@ -578,25 +568,17 @@ fn Core.rename_one(edit self) -> Bool {
     else => address + 1
   }
 
+  // A fresh register is in no earlier map, so they all keep their values.
   prove every position in 0..last + 1 {
     every at in 0..name_count {
       identical(@cells[maps[position][at]], (old @cells)[maps[position][at]])
     }
   }
 
-  prove every at in 0..name_count { @cells[@renamer.map[at]].promised == state.values.all[at] } by {
-    prove every each_at in 0..name_count {
-      (old @cells)[maps[last][each_at]].promised == @path[last].values.all[each_at]
-    }
-
-    prove @renamer.window.items()[last].history.links(maps[last], @renamer.map)
-    decoding_is_right(@program[address], @config.eliminates, @path[last])
-    prove if decoded.request.effect is :write(name, placement) {
-      entry.history is :remap(remap)
-        and remap.name == name
-        and @cells[remap.to].promised == state.value_of(name)
-    } by {
-      if decoded.request.effect is :write(_, placement) { cases placement }
+  prove holds_values(@renamer.map, state, @cells) by {
+    prove holds_values(maps[last], @path[last], @cells)
+    prove if entry.history is :remap(remap) {
+      @cells[remap.to].promised == state.value_of(remap.name)
     }
   }
 

@@ -78,8 +78,6 @@ pub fn run(
     if log.size > max_events { fail TooLong { max_events } }
   }
 
-  prove core.is_done()
-  prove every name in Name.all { core.value_of(name) is not none }
   values = Name.all.map(name => core.value_of(name) else panic("every result has retired"))
   Report { program, events: log, stats: core.stats, values }
 }

@@ -94,6 +94,11 @@ pub fn Renamer.rename(edit self, request: Request) -> Entry? {
     }
   }
 
+  claim if result is some(entry) {
+    entry.history.links(old @map, @map)
+      and if entry.history is :remap(remap) { remap.to < @pool.counts.size }
+  }
+
   // A stall can't outlast the instructions that are ahead of it.
   claim if (old @window).is_empty() { result is not none }
 
@@ -118,9 +123,6 @@ pub fn Renamer.rename(edit self, request: Request) -> Entry? {
 
   claim every register: Hidden {
     if (old self).needs(register) { @needs(register) }
-  } by {
-    needs_are_counted(old self)
-    needs_are_counted(self)
   }
 
   proof needs_are_counted(self)
@@ -391,11 +393,8 @@ pub proof fn needs_are_counted(renamer: Renamer) {
 pub proof fn maps_are_needed(renamer: Renamer) {
   claim every position in 0..renamer.maps.size {
     every at in 0..name_count { renamer.needs(renamer.maps[position][at]) }
-  }
-
-  prove every position in 0..renamer.maps.size {
-    every at in 0..name_count { renamer.needs(renamer.maps[position][at]) }
   } by {
+    // This induction is the reason, though the prover can also find it alone.
     register_is_needed(renamer, position, at)
   }
 }
@@ -406,11 +405,7 @@ proof fn register_is_needed(renamer: Renamer, position: Int, at: Int) {
   decreases renamer.maps.size - position
   claim renamer.needs(renamer.maps[position][at])
 
-  if position < renamer.window.size {
-    register_is_needed(renamer, position + 1, at)
-    prove renamer.window.items()[position].history
-      .links(renamer.maps[position], renamer.maps[position + 1])
-  }
+  if position < renamer.window.size { register_is_needed(renamer, position + 1, at) }
 }
 
 // Eight names and the zero register can't use up ten registers.

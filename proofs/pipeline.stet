@@ -144,12 +144,29 @@ spec fn follows_program(path: [State], slots: [Slot], program: [Instruction]) ->
 }
 
 spec fn maps_hold_values(path: [State], maps: [RegisterMap], cells: [Cell]) -> Bool {
-  path.size <= maps.size and every position in 0..path.size {
-    every at in 0..name_count {
-      maps[position][at] < cells.size
-        and cells[maps[position][at]].promised == path[position].values.all[at]
-    }
+  path.size <= maps.size
+    and every position in 0..path.size { holds_values(maps[position], path[position], cells) }
+}
+
+spec fn holds_values(map: RegisterMap, state: State, cells: [Cell]) -> Bool {
+  every at in 0..name_count {
+    map[at] < cells.size and cells[map[at]].promised == state.values.all[at]
   }
+}
+
+// Whether an instruction was given the register that its effect asks for.
+spec fn is_placed(history: History, effect: Effect, before: Renamer) -> Bool {
+  :write(name, placement) = effect else return history is not :remap(_)
+  history is :remap(remap) and remap.name == name and match placement {
+    :fresh => not before.needs(remap.to)
+    :shared_with(source) => remap.to == before.map[Int(source)]
+    :zero => remap.to == 0
+  }
+}
+
+spec fn keeps_values(before: [Cell], after: [Cell]) -> Bool {
+  after.size == before.size
+    and every register, cell in before { cell.value is none or after[register].value == cell.value }
 }
 
 spec fn keeps_needed_values(before: Core, after: Core) -> Bool {
