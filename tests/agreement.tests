@@ -1,6 +1,5 @@
 // Runs programs on the core, the plain model and the interpreter, and compares them each cycle.
 
-import arrays
 import random
 import renamer {
   Action, Condition, Config, Core, Entry, Event, Hidden, Instruction, Name, Operand, Operation,
@@ -64,7 +63,11 @@ fn Numbering.expect_same(edit self, event: Event, expected: Event) {
   for register in event.freed { @free.push_back(register) }
 }
 
-fn Numbering.map(self, map: RegisterMap) -> RegisterMap { arrays.map(map, tag => @registers[tag]) }
+fn Numbering.map(self, map: RegisterMap) -> RegisterMap {
+  var registers = map
+  for edit tag in registers { tag = @registers[tag] }
+  registers
+}
 
 fn Numbering.action(self, action: Action) -> Action {
   match action {
