@@ -9,13 +9,15 @@
 
 ## Rules that must always hold
 1. Every hidden register is either free or referenced, never both, and its count is exact.
-2. A register is never reused while a name, an unfinished instruction or a checkpoint needs it.
+2. A register is never reused while a name, an unfinished instruction or a checkpoint needs it,
+   and it keeps its value for all that time.
 3. Overwriting one of two names that share a value never changes the other.
 4. After a wrong branch the map is just what it was at that branch, whether a checkpoint brought it
    back or a backward walk did.
 5. No more checkpoints are in use than the core was given.
 6. A program computes what it would if it ran one instruction at a time, on a core of any size.
 7. A stall always ends: running out of registers slows a program, but never stops it.
+8. No program, and no Config that's in range, makes the core panic.
 
 ## Other rules that a user would notice
 - Free registers are handed out in the order that they were freed.

@@ -101,9 +101,32 @@ of renaming, retiring and recovering:
 - A branch gets a checkpoint just when one is available, and no more are in use than were given.
 - Renaming is refused only to a new result with no register free, and never if the window is empty.
 
+These hold for the whole core (pipeline.stet), with any program and any Config:
+- What has retired is what the program would have done one instruction at a time, as meaning.stet
+  defines that. If `run` returns, the program ended after just `stats.retired` instructions, and
+  the report has the right value for each name. So does a `Core` that's done.
+- Overwriting one name never changes another's value, even if they shared a register.
+- A register keeps its value for as long as a name, an unretired instruction or a checkpoint needs
+  it, and no instruction reads a register before its value is there.
+- Every stall ends. Each cycle comes to an end, and `Core.run` with `window` + 15 cycles or more
+  always retires an instruction or leaves the core done.
+- `assemble`, `run`, making a `Core`, and its `step`, `run` and `value_of` never panic, unless the
+  memory runs out or a count outgrows its type, which would take decades of running.
+
+`add`, `sub`, `mul`, `div` and `rem` are proved to give the answers that are described above. `xor`
+and the comparisons are only tested, and meaning.stet shares them with the core.
+
 ## What's only tested
-The pipeline that drives them is only tested: which operation it asks for and when, the values in
-the registers, the timing, the events and the totals. Thousands of random programs are compared,
-cycle by cycle, with a plain model that never reuses a register, and each retired value with an
-interpreter that has no renaming. That's also what checks that every stall ends. The arithmetic, the
-assembler and the report have tests of their own. Config's ranges are checked when one is made.
+The proofs stop at the values and the registers. They don't cover:
+- The events and the totals, other than `stats.retired`.
+- The timing, other than the limit on a stall: latencies, width, guesses and how long recovery takes.
+- That a move or a zeroing is eliminated, that the pipeline recovers to the very same map and not
+  just to the same values, and the order in which free registers are handed out.
+
+For those, thousands of random programs are compared, cycle by cycle, with a plain model that never
+reuses a register. That compares every total and every field of every event, apart from the order
+of registers that one action frees together. Each retired value is also compared with an interpreter
+that has no renaming.
+
+What the assembler makes of a text, the timeline, the summary, and when `run` fails for `max_events`
+have tests of their own. Config's ranges are checked when one is made.
