@@ -185,7 +185,7 @@ fn name_in(operand: Operand) -> Name? {
 
 // Says whether the program has ended, and all of its instructions have retired.
 pub fn Core.is_done(self) -> Bool {
-  claim if result { ends_after(@program, @stats.retired) }
+  claim result == (ends_after(@program, @stats.retired) and @slots.is_empty())
 
   @next_address >= @program.size and @slots.is_empty()
 }
