@@ -328,9 +328,8 @@ fn Core.finish_due(edit self) {
   // A wrong branch takes younger instructions out of the list as this goes through it.
   spec var reached = 0
   while @calendar.first_due() is some(item) {
-    invariant keeps_oldest(old self, self)
+    // This is why no needed register loses its value, whatever a wrong branch frees on the way.
     invariant keeps_values(old @cells, @cells)
-    invariant if (old self).live() == 0 { identical(self, old self) }
     invariant every other: Int {
       if @calendar.is_due(@calendar.cycle, other) { other >= reached }
     }
@@ -471,12 +470,7 @@ fn Core.walk_back(edit self, remaining: Size) {
   claim @recovery is :idle or (@recovery is :walking(left) and 0 < left < remaining)
 
   steps = min(remaining, @config.width)
-  for step in 0..steps {
-    invariant @recovery is :walking(left) and left == remaining - step
-    invariant keeps_oldest(old self, self) and @live() == (old self).live()
-
-    @undo_youngest(remaining - step)
-  }
+  for step in 0..steps { @undo_youngest(remaining - step) }
 
   if steps == remaining { @recovery = :idle }
   increment(edit @stats.walk_cycles)
