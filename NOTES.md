@@ -18,6 +18,7 @@
 6. A program computes what it would if it ran one instruction at a time, on a core of any size.
 7. A stall always ends: running out of registers slows a program, but never stops it.
 8. No program, and no Config that's in range, makes the core panic.
+9. A Core's memory is in proportion to its program and its window, however long it runs.
 
 ## Other rules that a user would notice
 - Free registers are handed out in the order that they were freed.
