@@ -111,11 +111,11 @@ pub fn Calendar.advance(edit self) {
     every item: Int { @is_due(cycle, item) == (old self).is_due(cycle, item) }
   }
 
-  // The list goes to the back so that its memory is used again.
   prove every item in @items(@cycle) { @is_due(@cycle, item) }
-  var past = @lists.pop_front() else never
-  past.clear()
-  @lists.push_back(past)
+
+  // The list isn't kept for reuse, or in time every list would have room for the busiest cycle.
+  @lists.pop_front()
+  if @lists.is_empty() { @lists.push_back([]) }
   @removed = 0
   increment(edit @cycle)
 }
