@@ -45,6 +45,13 @@ test "a mistake is reported with its line" {
   expect complaint("jump @-1") == "line 1: the label '@-1' isn't defined"
 }
 
+test "an address has no sign, so it can't be taken for a distance" {
+  instruction = each("jump", "beq r1, 0,")
+  target = each("@+2", "@+0", "@-0", "@-2")
+  expect complaint("zero r1\n{instruction} {target}")
+    == "line 2: the label '{target}' isn't defined"
+}
+
 test "assembly is case-sensitive, and its numbers are decimal" {
   expect complaint("ZERO r1") == "line 1: there's no instruction called 'ZERO'"
   expect complaint("zero R1") == "line 1: 'R1' isn't a register from r0 to r7"
