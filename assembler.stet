@@ -110,8 +110,9 @@ fn parse_operand(word: Str) -> Operand {
 }
 
 // A target is a label, or an address such as @4, which is how an instruction prints it.
+// It has no sign, since @+4 would look like a distance.
 fn parse_target(word: Str, labels: Map<Text, Address>) -> Address {
-  if word.strip_prefix("@")?.to_int() is some(number) and Size.of(number) is some(address) {
+  if word.strip_prefix("@")?.to_u64() is some(number) and Size.of(number) is some(address) {
     return address
   }
 
