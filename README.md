@@ -113,8 +113,7 @@ These hold for the whole core (pipeline.stet), with any program and any Config:
 - `assemble`, `run`, making a `Core`, and its `step`, `run` and `value_of` never panic, unless the
   memory runs out or a count outgrows its type, which would take decades of running.
 
-`add`, `sub`, `mul`, `div` and `rem` are proved to give the answers that are described above. `xor`
-and the comparisons are only tested, and meaning.stet shares them with the core.
+The six operations and the four comparisons are proved to give the answers that are described above.
 
 ## What's only tested
 The proofs stop at the values and the registers. They don't cover:

@@ -64,6 +64,14 @@ pub proof fn division_rounds_toward_zero(left: Int, right: Int) {
   }
 }
 
+pub proof fn xor_marks_the_bits_that_differ(left: Int, right: Int) {
+  claim every bit in 0..64 {
+    has_bit(Operation.xor.apply(left, right), bit) == (has_bit(left, bit) != has_bit(right, bit))
+  } by bits
+}
+
+spec fn has_bit(number: Int, bit: Int) -> Bool { (number >> bit) & 1 == 1 }
+
 pub fn Condition.holds(self, left: Int, right: Int) -> Bool {
   match self {
     :beq => left == right
@@ -71,6 +79,15 @@ pub fn Condition.holds(self, left: Int, right: Int) -> Bool {
     :blt => left < right
     :bge => left >= right
   }
+}
+
+// They both use holds too. The difference here is exact, so it can't wrap as a subtraction would.
+pub proof fn comparisons_are_signed(left: Int, right: Int) {
+  spec difference = left - right
+  claim Condition.beq.holds(left, right) == (difference == 0)
+  claim Condition.blt.holds(left, right) == (difference < 0)
+  claim Condition.bne.holds(left, right) != Condition.beq.holds(left, right)
+  claim Condition.bge.holds(left, right) != Condition.blt.holds(left, right)
 }
 
 // Returns the name that this sets to zero, if its text alone shows that it does.
