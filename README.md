@@ -105,6 +105,8 @@ These hold for the whole core (pipeline.stet), with any program and any Config:
 - What has retired is what the program would have done one instruction at a time, as meaning.stet
   defines that. If `run` returns, the program ended after just `stats.retired` instructions, and
   the report has the right value for each name. So does a `Core` that's done.
+- Unless `eliminates` is false, a move or a zeroing waits only for a place in the window. It shares
+  its source's register, or p0, and is finished as soon as it's renamed.
 - Overwriting one name never changes another's value, even if they shared a register.
 - A register keeps its value for as long as a name, an unretired instruction or a checkpoint needs
   it, and no instruction reads a register before its value is there.
@@ -119,8 +121,8 @@ The six operations and the four comparisons are proved to give the answers that 
 The proofs stop at the values and the registers. They don't cover:
 - The events and the totals, other than `stats.retired`.
 - The timing, other than the limit on a stall: latencies, width, guesses and how long recovery takes.
-- That a move or a zeroing is eliminated, that the pipeline recovers to the very same map and not
-  just to the same values, and the order in which free registers are handed out.
+- That the pipeline recovers to the very same map and not just to the same values, and the order in
+  which free registers are handed out.
 
 For those, thousands of random programs are compared, cycle by cycle, with a plain model that never
 reuses a register. That compares every total and every field of every event, apart from the order

@@ -515,6 +515,11 @@ fn Core.rename_one(edit self) -> Bool {
       or @value_of(other) == (old self).value_of(other)
   }
 
+  // A move or a zeroing needs only a place in the window. It shares a register, and never runs.
+  claim if (old self).next_shares() is some((name, register)) {
+    result and @register_of(name) == register and @slots[old @slots.size].is_finished
+  }
+
   id = @stats.renamed
   address = @next_address
   if address >= @program.size { return false }

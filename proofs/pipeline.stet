@@ -193,6 +193,18 @@ spec fn writes(instruction: Instruction, name: Name) -> Bool {
     and written == name
 }
 
+// If the next instruction is to be eliminated now, this is its name and the register that it
+// shares.
+spec fn Core.next_shares(self) -> (Name, Hidden)? {
+  if not @config.eliminates or @slots.size >= @config.window { return none }
+  match try @program.get(@next_address) {
+    :move(name, source) => (name, @register_of(source))
+    :zero(name) | :set(name, 0) => (name, 0)
+    :compute(:xor | :sub, name, left, :register(right)) if left == right => (name, 0)
+    else => none
+  }
+}
+
 // An instruction changes only the name that it's decoded to write, and one that's eliminated gives
 // that name just what sharing a register would.
 proof fn decoding_is_right(instruction: Instruction, eliminates: Bool, state: State) {
