@@ -110,6 +110,8 @@ These hold for the whole core (pipeline.stet), with any program and any Config:
 - Overwriting one name never changes another's value, even if they shared a register.
 - A register keeps its value for as long as a name, an unretired instruction or a checkpoint needs
   it, and no instruction reads a register before its value is there.
+- After a wrong branch, renaming goes on from the very map that the branch was renamed with, whether
+  a checkpoint or a walk brought it back.
 - Every stall ends. Each cycle comes to an end, and `Core.run` with `window` + 15 cycles or more
   always retires an instruction or leaves the core done.
 - `assemble`, `run`, making a `Core`, and its `step`, `run` and `value_of` never panic, unless the
@@ -121,8 +123,7 @@ The six operations and the four comparisons are proved to give the answers that 
 The proofs stop at the values and the registers. They don't cover:
 - The events and the totals, other than `stats.retired`.
 - The timing, other than the limit on a stall: latencies, width, guesses and how long recovery takes.
-- That the pipeline recovers to the very same map and not just to the same values, and the order in
-  which free registers are handed out.
+- The order in which free registers are handed out, and when a branch gives up its checkpoint.
 
 For those, thousands of random programs are compared, cycle by cycle, with a plain model that never
 reuses a register. That compares every total and every field of every event, apart from the order

@@ -127,6 +127,20 @@ pub type Core {
   // so this is about each action in a cycle.
   claim every method except [run, step, run_cycle] { keeps_needed_values(old self, self) }
 
+  // Only renaming and a wrong branch change the map that renaming will go on from, so a walk ends
+  // with the one that resolve chose.
+  claim every method except [
+    run,
+    step,
+    run_cycle,
+    finish_due,
+    execute,
+    resolve,
+    cancel,
+    rename_next,
+    rename_one,
+  ] { @next_map() == (old self).next_map() }
+
   claim every method { @program == old @program and @config == old @config }
   claim every method except [step] { (@recording is none) == (old @recording is none) }
 
@@ -347,6 +361,7 @@ fn Core.execute(edit self, position: Size) {
 
   // A result never goes to a register that already has a value.
   claim keeps_values(old @cells, @cells)
+  claim (old self).is_branch(position) or @next_map() == (old self).next_map()
 
   entry = @renamer.window[position]
   slot = @slots[position]
@@ -409,6 +424,14 @@ fn Core.resolve(edit self, position: Size, is_taken: Bool, target: Address) {
   proved require @is_next_to_finish(position) and @is_branch(position)
   proved require @goes(position, is_taken, target)
   claim keeps_oldest(old self, self) and @has_passed(position)
+
+  // After a wrong branch, renaming goes on from the very map that the branch was renamed with.
+  claim @next_map()
+    == if is_taken == is_guessed_taken((old @slots)[position].address, target) {
+      (old self).next_map()
+    } else {
+      (old @renamer).maps[position]
+    }
 
   Slot { id, address, .. } = @slots[position]
   if is_taken == is_guessed_taken(address, target) {

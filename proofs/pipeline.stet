@@ -7,6 +7,9 @@ spec fn Core.live(self) -> Int {
   if @recovery is :walking(remaining) { @slots.size - remaining } else { @slots.size }
 }
 
+// The map that renaming will go on from. That's the map as it is now, unless a walk is under way.
+spec fn Core.next_map(self) -> RegisterMap { @renamer.maps[@live()] }
+
 spec fn Core.is_next_to_finish(self, position: Int) -> Bool {
   @calendar.is_due(@calendar.cycle, @stats.retired + position) and every item: Int {
     if @calendar.is_due(@calendar.cycle, item) { @stats.retired + position <= item }
