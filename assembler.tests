@@ -45,6 +45,19 @@ test "a mistake is reported with its line" {
   expect complaint("jump @-1") == "line 1: the label '@-1' isn't defined"
 }
 
+test "every instruction refuses an operand too many or too few" (instruction: Instruction) {
+  text = "{instruction}"
+  refusal = "line 1: this instruction takes {(text.count(",") + 1).with_noun("operand")}"
+  expect complaint("{text}, r1") == refusal
+  expect complaint(text.cut_last(' ').0.trim_suffix(",")) == refusal
+}
+
+test "each label of a long program names its own instruction" {
+  size = 70_000
+  lines = List.filled_by(size, at => "# a comment\r\nat_{at}: jump at_{size - 1 - at}\r\n")
+  expect assemble(lines.join("")) == List.filled_by(size, at => Instruction.jump(size - 1 - at))
+}
+
 test "an address has no sign, so it can't be taken for a distance" {
   instruction = each("jump", "beq r1, 0,")
   target = each("@+2", "@+0", "@-0", "@-2")

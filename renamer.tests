@@ -9,6 +9,10 @@ test "a run may use all of max_events, and no more" {
   expect run([:set(:r1, 1)], max_events: 2) fails TooLong { max_events: 2 }
 }
 
+test "max_events is a million by default" {
+  expect run([:jump(0)]) fails TooLong { max_events: 1_000_000 }
+}
+
 test "an endless loop is stopped, however large the core" {
   config = Config { registers: 1 << 16, window: Size.largest(), width: 64 }
   expect run([:jump(0)], config, max_events: 1000) fails TooLong { max_events: 1000 }

@@ -91,6 +91,19 @@ test "the timeline shows every name that a checkpoint changes, and every registe
     """
 }
 
+test "the timeline's rows give the cycle of every event in a long run" {
+  source = "set r1, 40\ntop: div r2, r1, 3\nmove r3, r2\nsub r1, r1, 1\nbne r1, 0, top"
+  result = run(assemble(source), each(Config { window: 4 }, Config { registers: 10 }))
+  var cycles = List<Int>()
+  for row in result.timeline().lines()[1..] {
+    (first, last) = (row.words().first() else panic("a row is blank")).cut('-')
+    [from, to] = [first, last else first].filter_map(word => word.to_int()) else panic("no cycle")
+    for cycle in from..=to { cycles.push(cycle) }
+  }
+
+  expect result.stats.cycles > 100 and cycles == result.events.map(event => event.cycle)
+}
+
 test "the timeline of an empty program is just its heading" {
   expect run([]).timeline().lines().size == 1
 }
