@@ -6,6 +6,11 @@
   and rely on the order of retirement for the rest. Both free a register in the same cycle.
 - The spec doesn't say what the instruction set has. It has no loads or stores, since they add
   nothing to renaming. A slow `mul` or `div` stands in for a cache miss.
+- Should a stall have an instruction's number? It has the next one to be given out, so after a wrong
+  branch, one number can stand for two instructions. The alternative is to make `Event.id` optional,
+  which would change the interface.
+- Should a lone CR end a line of assembly? Only LF and CR LF do, so in a text with lone CRs, the
+  first comment silently runs to the end. The alternatives are to accept that ending, or refuse it.
 
 ## Rules that must always hold
 1. Every hidden register is either free or referenced, never both, and its count is exact.

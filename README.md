@@ -36,7 +36,9 @@ cycle  #  instruction    what happened         free  r0  r1   r2   r3  r4  r5  r
 r2 is 7, after 0 stalls
 ```
 Hidden registers are p0, p1 and so on, and p0 always holds zero. The map is shown where it changes,
-with a star on each name that changed.
+with a star on each name that changed. The # column numbers instructions as they're renamed. A
+stalled one has no number yet, so its row shows the next, which goes to another instruction if a
+wrong branch is found first.
 
 `report.events` has the same story as data: each event's cycle, instruction and action, the map
 after it, and the registers that it freed. `report.stats` has the totals, which `report.summary()`
@@ -72,7 +74,7 @@ The names are r0 to r7. Each holds a signed 64-bit number, and starts at 0. A li
 | `jump label` | Goes to the label | 0 |
 
 Arithmetic wraps. Dividing by 0 gives -1, with the dividend as its remainder. An address such as
-`@4`, which counts instructions from 0, can stand in for a label.
+`@4`, which counts instructions from 0 and has no sign, can stand in for a label.
 
 ## The core
 | Config | Default | Meaning |
@@ -88,7 +90,8 @@ There are always enough execution units. A backward branch is guessed to be take
 not. A checkpoint restores the map in one cycle, while a walk undoes `width` instructions a cycle.
 
 A register's count is the number of places that refer to it: the map, each checkpoint, and each
-unretired instruction's inputs, result and displaced register. p0 has one more, so it's never free.
+unretired instruction's inputs, result and displaced register. An eliminated instruction reads
+nothing, so it has no inputs. p0 has one more, so it's never free.
 
 ## What's proved
 These hold for the map, the window and the counts (renaming.stet and pool.stet), after any sequence
@@ -130,5 +133,5 @@ reuses a register. That compares every total and every field of every event, apa
 of registers that one action frees together. Each retired value is also compared with an interpreter
 that has no renaming.
 
-What the assembler makes of a text, the timeline, the summary, and when `run` fails for `max_events`
-have tests of their own. Config's ranges are checked when one is made.
+What the assembler makes of a text, the timeline, the summary, when `run` fails for `max_events`,
+and a long run's memory have tests of their own. Config's ranges are checked when one is made.

@@ -27,7 +27,8 @@ pub type Action =
 // One thing that happened to one instruction, and the state that it left.
 pub data Event {
   cycle: Size,
-  // Instructions are numbered from 0 as they're renamed, including those on a wrong path.
+  // Instructions are numbered from 0 as they're renamed, including those on a wrong path. A stall
+  // has the next number, which goes to another instruction if a wrong branch is found first.
   id: Size,
   address: Address,
   action: Action,
