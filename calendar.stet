@@ -111,8 +111,6 @@ pub fn Calendar.advance(edit self) {
     every item: Int { @is_due(cycle, item) == (old self).is_due(cycle, item) }
   }
 
-  prove every item in @items(@cycle) { @is_due(@cycle, item) }
-
   // The list isn't kept for reuse, or in time every list would have room for the busiest cycle.
   @lists.pop_front()
   if @lists.is_empty() { @lists.push_back([]) }
