@@ -1,16 +1,7 @@
 # Notes
 
 ## Open questions
-- The spec doesn't say what a register's count counts. Here it's every place that names the
-  register: the map, each unretired instruction and each checkpoint. Real cores count fewer places
-  and rely on the order of retirement for the rest. Both free a register in the same cycle.
-- The spec doesn't say what the instruction set has. It has no loads or stores, since they add
-  nothing to renaming. A slow `mul` or `div` stands in for a cache miss.
-- Should a stall have an instruction's number? It has the next one to be given out, so after a wrong
-  branch, one number can stand for two instructions. The alternative is to make `Event.id` optional,
-  which would change the interface.
-- Should a lone CR end a line of assembly? Only LF and CR LF do, so in a text with lone CRs, the
-  first comment silently runs to the end. The alternatives are to accept that ending, or refuse it.
+None.
 
 ## Rules that must always hold
 1. Every hidden register is either free or referenced, never both, and its count is exact.
@@ -24,6 +15,12 @@
 7. A stall always ends: running out of registers slows a program, but never stops it.
 8. No program, and no Config that's in range, makes the core panic.
 9. A Core's memory is in proportion to its program and its window, however long it runs.
+10. A register's holders are exactly what refers to it, and as many as its count.
+11. Two lives of one register never overlap. After every event, the open lives, the free registers
+    and p0 make up all the registers.
+12. The charges add up to the two stall totals, and the listing's rows to the instructions retired
+    and thrown away.
+13. Looking at a view never changes a run.
 
 ## Other rules that a user would notice
 - Free registers are handed out in the order that they were freed.
@@ -40,3 +37,14 @@
   next instruction.
 - A jump and an eliminated instruction each take a place in the window until they retire.
 - Assembly is case-sensitive, and its numbers are decimal.
+- Only LF or CR LF ends a line of assembly.
+- Holders are listed in this order: p0's permanent hold, the names in the map, and then unretired
+  instructions, oldest first. One that a walk has yet to undo is still a holder, and is marked so.
+- Asking for the holders of a register that the core lacks is refused.
+- In the listing, a jump or an eliminated instruction finishes as it's renamed, and a branch when it
+  runs. If a checkpoint cuts a walk short, what wasn't yet undone is dropped.
+- A life runs from a new result taking a register until it's freed, on a wrong path too. p0 has none.
+- A stalled cycle is charged to the address of the oldest instruction in the window, finished or
+  not. The largest sum comes first, and ties go to the lower address.
+- Each view of the largest default report, or of a full core with 65,536 registers and as large a
+  window, takes seconds at most.
