@@ -37,7 +37,6 @@ None.
   next instruction.
 - A jump and an eliminated instruction each take a place in the window until they retire.
 - Assembly is case-sensitive, and its numbers are decimal.
-- Only LF or CR LF ends a line of assembly.
 - Holders are listed in this order: p0's permanent hold, the names in the map, and then unretired
   instructions, oldest first. One that a walk has yet to undo is still a holder, and is marked so.
 - Asking for the holders of a register that the core lacks is refused.

@@ -60,7 +60,8 @@ about 75 to 130 ns an instruction, on cores from the smallest to the largest.
 
 ## The instructions
 The names are r0 to r7. Each holds a signed 64-bit number, and starts at 0. A line may begin with
-`label:` and end with `# a comment`. A program ends when it goes past its last instruction.
+`label:` and end with `# a comment`. Only LF or CR LF ends a line, so a comment runs on past a lone
+CR. A program ends when it goes past its last instruction.
 
 | Instruction | Meaning | Cycles to run |
 |-|-|-|

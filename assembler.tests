@@ -58,6 +58,12 @@ test "each label of a long program names its own instruction" {
   expect assemble(lines.join("")) == List.filled_by(size, at => Instruction.jump(size - 1 - at))
 }
 
+test "only LF or CR LF ends a line" {
+  expect assemble("zero r1 # a comment{each("\n", "\r\n")}zero r2") == [:zero(:r1), :zero(:r2)]
+  expect assemble("zero r1 # a comment\rzero r2") == [:zero(:r1)]
+  expect assemble("zero r1\rzero r2") fails AssemblyError { line_number: 1, .. }
+}
+
 test "an address has no sign, so it can't be taken for a distance" {
   instruction = each("jump", "beq r1, 0,")
   target = each("@+2", "@+0", "@-0", "@-2")
