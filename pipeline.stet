@@ -4,6 +4,7 @@
 part proofs/pipeline
 
 import ./calendar { Calendar }
+import ./charges { Charge, blank_ledger, format_charges, ranked }
 import ./counter { counter_is_full, increment, plus }
 import ./events { Action, Event }
 import ./isa { Address, Instruction, Name, Operand, name_count }
@@ -89,6 +90,8 @@ pub type Core {
   next_address: Address = 0,
   recovery: Recovery = :idle,
   recording: Recording? = none,
+  // The stalls that have been charged to each address.
+  ledger: List<Charge>,
   // The program's state before each instruction that hasn't been canceled, and after the last.
   path: ProofOnly<List<State>>,
 }
@@ -152,6 +155,7 @@ pub fn Core.new(take program: List<Instruction>, config: Config = Config {}) -> 
   Core {
     config,
     decoded: program.map(instruction => decode(instruction, config.eliminates)),
+    ledger: blank_ledger(program),
     program,
     renamer: Renamer(config.registers, config.checkpoints),
     cells: List.filled(config.registers, Cell {}),
@@ -220,6 +224,11 @@ pub fn Core.value_of(self, name: Name) -> Int? {
   prove @renamer.needs(@renamer.register_of(name))
   @cells[@renamer.register_of(name)].value
 }
+
+// Returns what the stalls so far were charged to, with the largest total first.
+pub fn Core.charges(self) -> List<Charge> { ranked(@ledger) }
+
+pub fn Core.charges_table(self) -> Text { format_charges(@charges()) }
 
 // Runs until the program is done, or for this many cycles if that comes first.
 pub fn Core.run(edit self, cycles: Size) {
@@ -548,6 +557,7 @@ fn Core.rename_one(edit self) -> Bool {
   if address >= @program.size { return false }
   if @slots.size == @config.window {
     increment(edit @stats.window_stalls)
+    increment(edit @ledger[@slots[0].address].window_stalls)
     @note(id, address, :window_full)
     return false
   }
@@ -556,6 +566,7 @@ fn Core.rename_one(edit self) -> Bool {
   decoded = @decoded[address]
   entry = @renamer.rename(decoded.request) else {
     increment(edit @stats.register_stalls)
+    increment(edit @ledger[@slots[0].address].register_stalls)
     @note(id, address, :out_of_registers)
     return false
   }

@@ -8,6 +8,7 @@
 pub module
 
 import ./assembler
+import ./charges
 import ./counter { counter_is_full }
 import ./events
 import ./isa
@@ -40,6 +41,8 @@ pub type RegisterMap = renaming.RegisterMap
 pub type Entry = renaming.Entry
 pub type History = renaming.History
 pub type Remap = renaming.Remap
+
+pub type Charge = charges.Charge
 
 pub data TooLong { max_events: Size }
 
@@ -79,5 +82,5 @@ pub fn run(
   }
 
   values = Name.all.map(name => core.value_of(name) else panic("every result has retired"))
-  Report { program, events: log, stats: core.stats, values }
+  Report { program, events: log, stats: core.stats, values, charges: core.charges() }
 }

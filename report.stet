@@ -1,6 +1,7 @@
 // A whole run, and how it's shown as a table.
 
 import unicode
+import ./charges { Charge, format_charges }
 import ./events { Action, Event }
 import ./isa { Instruction, Name, name_count }
 import ./pipeline { Stats }
@@ -13,9 +14,13 @@ pub data Report {
   stats: Stats,
   // What each name held at the end, indexed by Int(name).
   values: List<Int>,
+  // What the stalls were charged to, as Core.charges returns it.
+  charges: List<Charge> = [],
 }
 
 pub fn Report.value_of(self, name: Name) -> Int { @values[Int(name)] }
+
+pub fn Report.charges_table(self) -> Text { format_charges(@charges) }
 
 // Returns a table with a row for each event. The map is shown where it changes, with a star on
 // each name that changed, and a stall that lasts several cycles takes one row.

@@ -39,6 +39,7 @@ fn compare(program: [Instruction], config: Config, cycles: Size) -> Stats {
   var quiet = Core(program, config)
   quiet.run(cycles)
   expect_same_state(quiet, model, numbering)
+  expect core.charges() == model.charges() and quiet.charges() == model.charges()
   core.stats
 }
 
@@ -93,6 +94,8 @@ fn Numbering.entry(self, entry: Entry) -> Entry {
 
 fn expect_same_state(core: Core, model: Model, numbering: Numbering) {
   expect core.stats == model.stats
+  expect core.charges().sum(charge => charge.register_stalls) == core.stats.register_stalls
+  expect core.charges().sum(charge => charge.window_stalls) == core.stats.window_stalls
 
   references = model.references()
   expect core.counts().sum() == references.size
@@ -159,6 +162,7 @@ test "they agree on busy programs in small cores" {
 
   // The programs have to reach the hard cases for this test to mean much.
   expect runs.count(stats => stats.register_stalls > 0) > 100
+  expect runs.count(stats => stats.register_stalls > 0 and stats.window_stalls > 0) > 30
   expect runs.count(stats => stats.restores > 0 and stats.walks > 0) > 30
   expect runs.count(stats => stats.walk_cycles > stats.walks) > 50
 }

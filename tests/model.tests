@@ -2,7 +2,8 @@
 // never reuses a register: each result gets a new tag, and it searches for whatever it needs.
 
 import renamer {
-  Action, Config, Entry, Event, Hidden, Instruction, Name, Operand, RegisterMap, Remap, Stats,
+  Action, Charge, Config, Entry, Event, Hidden, Instruction, Name, Operand, RegisterMap, Remap,
+  Stats,
 }
 
 // An index into Model.values. Tag 0 is the zero register. The model's events have tags where the
@@ -33,6 +34,8 @@ pub type Model {
   events: List<Event> = [],
   // The tags that something referred to after the last event.
   in_use: Set<Tag> = Set.of([0]),
+  // For each stalled cycle, the address of the oldest instruction and the kind of stall.
+  stalls: List<(Int, Action)> = [],
 }
 
 pub fn Model.new(take program: List<Instruction>, config: Config) -> Model {
@@ -50,6 +53,20 @@ pub fn Model.references(self) -> List<Tag> {
   }
 
   tags
+}
+
+pub fn Model.charges(self) -> List<Charge> {
+  var charges = List<Charge>()
+  for address, instruction in @program {
+    register_stalls = @stalls.count(stall => stall == (address, :out_of_registers))
+    window_stalls = @stalls.count(stall => stall == (address, :window_full))
+    total = register_stalls + window_stalls
+    if total == 0 { continue }
+    ahead = charges.count(other => other.register_stalls + other.window_stalls >= total)
+    charges.insert(ahead, Charge { address, instruction, register_stalls, window_stalls })
+  }
+
+  charges
 }
 
 // Runs one cycle, and returns what happened in it.
@@ -165,6 +182,7 @@ fn Model.rename(edit self) -> Bool {
   instruction = @program.get(address) else return false
   if @window.size >= @config.window {
     @stats.window_stalls += 1
+    @stalls.push((@window[0].address, :window_full))
     @note(id, address, :window_full)
     return false
   }
@@ -178,6 +196,7 @@ fn Model.rename(edit self) -> Bool {
       held = InFlight { ..held, inputs: [], cycles_left: 0, is_eliminated: true }
     } else if Set.of(@references()).size == @config.registers {
       @stats.register_stalls += 1
+      @stalls.push((@window[0].address, :out_of_registers))
       @note(id, address, :out_of_registers)
       return false
     } else {
