@@ -7,9 +7,10 @@ import ./calendar { Calendar }
 import ./charges { Charge, blank_ledger, format_charges, ranked }
 import ./counter { counter_is_full, increment, plus }
 import ./events { Action, Event }
+import ./holders { HeldRegister, Hold, Holder, NoSuchRegister, format_holders }
 import ./isa { Address, Instruction, Name, Operand, name_count }
 import ./meaning { State, ends_after, state_after }
-import ./pool { Hidden, RegisterCount }
+import ./pool { Hidden, RegisterCount, zero_register }
 import ./renaming {
   Effect, Entry, History, RegisterMap, Renamer, Request, maps_are_needed, needs_are_counted,
 }
@@ -223,6 +224,44 @@ pub fn Core.value_of(self, name: Name) -> Int? {
   proof needs_are_counted(@renamer)
   prove @renamer.needs(@renamer.register_of(name))
   @cells[@renamer.register_of(name)].value
+}
+
+// Returns a holder for each reference to a register. This searches the whole window, so to look at
+// many registers, use held_registers.
+pub fn Core.holders(self, register: Int) -> List<Holder> fails NoSuchRegister {
+  if not (0 <= register < @config.registers) { fail NoSuchRegister { register } }
+  @holds().filter(hold => hold.0 == register).map(hold => hold.1)
+}
+
+// Returns each register that isn't free, in order, with its holders.
+pub fn Core.held_registers(self) -> List<HeldRegister> {
+  var registers = List.filled_by(@config.registers, register => HeldRegister {
+    register: Hidden(register),
+    value: @cells[register].value,
+    count: @renamer.pool.counts[register],
+    holders: [],
+  })
+
+  for (register, holder) in @holds() { registers[register].holders.push(holder) }
+  registers.retain(held => held.count > 0)
+  registers
+}
+
+pub fn Core.holders_table(self) -> Text { format_holders(@held_registers()) }
+
+// Returns every reference to any register: the core's own, the map's, and then the window's.
+fn Core.holds(self) -> List<(Hidden, Holder)> {
+  var holds: List<(Hidden, Holder)> = [(zero_register, :permanent)]
+  for name in Name.all { holds.push((@register_of(name), :name(name))) }
+  for position in 0..@slots.size {
+    Slot { id, address, .. } = @slots[position]
+    awaits_undo = position >= @live_count()
+    for (register, role) in @renamer.window[position].holds() {
+      holds.push((register, :instruction(Hold { id, address, role, awaits_undo })))
+    }
+  }
+
+  holds
 }
 
 // Returns what the stalls so far were charged to, with the largest total first.

@@ -11,6 +11,7 @@ import ./assembler
 import ./charges
 import ./counter { counter_is_full }
 import ./events
+import ./holders
 import ./isa
 import ./meaning { ends_after, state_after }
 import ./pipeline
@@ -42,6 +43,11 @@ pub type Entry = renaming.Entry
 pub type History = renaming.History
 pub type Remap = renaming.Remap
 
+pub type HeldRegister = holders.HeldRegister
+pub type Holder = holders.Holder
+pub type Hold = holders.Hold
+pub type Role = renaming.Role
+pub type NoSuchRegister = holders.NoSuchRegister
 pub type Charge = charges.Charge
 
 pub data TooLong { max_events: Size }

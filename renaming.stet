@@ -27,6 +27,26 @@ pub type History = remap(Remap) | checkpoint(RegisterMap) | nothing
 // An instruction in the window. It holds a reference to each register that it mentions.
 pub data Entry { left: Hidden?, right: Hidden?, history: History = :nothing }
 
+// The ways in which an instruction can refer to a register.
+pub type Role = first_input | second_input | result | displaced | checkpoint(Name)
+
+// Returns each reference that an instruction holds, in the order of Role's cases.
+pub fn Entry.holds(self) -> List<(Hidden, Role)> {
+  var holds = List<(Hidden, Role)>()
+  if @left is some(register) { holds.push((register, :first_input)) }
+  if @right is some(register) { holds.push((register, :second_input)) }
+  match @history {
+    :remap(remap) => {
+      holds.push((remap.to, :result))
+      holds.push((remap.from, :displaced))
+    }
+    :checkpoint(saved) => for name in Name.all { holds.push((saved[Int(name)], :checkpoint(name))) }
+    :nothing => {}
+  }
+
+  holds
+}
+
 // The oldest instruction is at position 0 of the window.
 pub type Renamer {
   pub readonly map: RegisterMap,

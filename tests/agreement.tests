@@ -2,8 +2,8 @@
 
 import random
 import renamer {
-  Action, Condition, Config, Core, Entry, Event, Hidden, Instruction, Name, Operand, Operation,
-  RegisterMap, Remap, Stats,
+  Action, Condition, Config, Core, Entry, Event, HeldRegister, Hidden, Instruction, Name, Operand,
+  Operation, RegisterMap, Remap, Stats,
 }
 import ./model { Interpreter, Model, Tag }
 
@@ -33,12 +33,14 @@ fn compare(program: [Instruction], config: Config, cycles: Size) -> Stats {
     expect cycle - last_retirement <= config.window + 14
 
     expect_same_state(core, model, numbering)
+    expect_same_holders(core, model, numbering, asked: cycle % config.registers)
   }
 
-  // Recording events makes no difference to a run.
+  // Neither recording events nor looking at the views makes any difference to a run.
   var quiet = Core(program, config)
   quiet.run(cycles)
   expect_same_state(quiet, model, numbering)
+  expect quiet.held_registers() == core.held_registers()
   expect core.charges() == model.charges() and quiet.charges() == model.charges()
   core.stats
 }
@@ -110,6 +112,18 @@ fn expect_same_state(core: Core, model: Model, numbering: Numbering) {
       other => (core.register_of(other) == register) == (model.map[Int(other)] == tag)
     )
   }
+}
+
+fn expect_same_holders(core: Core, model: Model, numbering: Numbering, asked: Int) {
+  expected = Set.of(model.references()).map(tag => {
+    holders = model.holders(tag)
+    register = numbering.registers[tag]
+    HeldRegister { register, value: model.values[tag], count: holders.size, holders }
+  })
+
+  expect core.held_registers() == expected.sorted_by(held => held.register)
+  expect core.holders(asked)
+    == expected.filter(held => held.register == asked).flat_map(held => held.holders)
 }
 
 test "they agree on any program and core" (program: List<Instruction>, config: Config) {

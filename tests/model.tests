@@ -2,8 +2,8 @@
 // never reuses a register: each result gets a new tag, and it searches for whatever it needs.
 
 import renamer {
-  Action, Charge, Config, Entry, Event, Hidden, Instruction, Name, Operand, RegisterMap, Remap,
-  Stats,
+  Action, Charge, Config, Entry, Event, Hidden, Hold, Holder, Instruction, Name, Operand,
+  RegisterMap, Remap, Role, Stats,
 }
 
 // An index into Model.values. Tag 0 is the zero register. The model's events have tags where the
@@ -53,6 +53,31 @@ pub fn Model.references(self) -> List<Tag> {
   }
 
   tags
+}
+
+pub fn Model.holders(self, tag: Tag) -> List<Holder> {
+  var holders: List<Holder> = if tag == 0 { [:permanent] } else { [] }
+  for name in Name.all {
+    if @map[Int(name)] == tag { holders.push(:name(name)) }
+  }
+
+  for held in @window {
+    var roles = List<Role>()
+    if held.inputs.get(0) == tag { roles.push(:first_input) }
+    if held.inputs.get(1) == tag { roles.push(:second_input) }
+    if held.outputs.get(1) == tag { roles.push(:result) }
+    if held.outputs.get(0) == tag { roles.push(:displaced) }
+    for name in Name.all {
+      if held.has_checkpoint and held.map_before[Int(name)] == tag { roles.push(:checkpoint(name)) }
+    }
+
+    for role in roles {
+      hold = Hold { id: held.id, address: held.address, role, awaits_undo: held.is_canceled }
+      holders.push(:instruction(hold))
+    }
+  }
+
+  holders
 }
 
 pub fn Model.charges(self) -> List<Charge> {
