@@ -13,6 +13,7 @@ import ./counter { counter_is_full }
 import ./events
 import ./holders
 import ./isa
+import ./listing
 import ./meaning { ends_after, state_after }
 import ./pipeline
 import ./pool
@@ -48,6 +49,8 @@ pub type Holder = holders.Holder
 pub type Hold = holders.Hold
 pub type Role = renaming.Role
 pub type NoSuchRegister = holders.NoSuchRegister
+pub type Row = listing.Row
+pub type Exit = listing.Exit
 pub type Charge = charges.Charge
 
 pub data TooLong { max_events: Size }

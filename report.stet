@@ -4,6 +4,7 @@ import unicode
 import ./charges { Charge, format_charges }
 import ./events { Action, Event }
 import ./isa { Instruction, Name, name_count }
+import ./listing { Row, format_listing, rows_of }
 import ./pipeline { Stats }
 import ./pool { zero_register }
 import ./renaming { Entry, RegisterMap }
@@ -19,6 +20,11 @@ pub data Report {
 }
 
 pub fn Report.value_of(self, name: Name) -> Int { @values[Int(name)] }
+
+// Returns a row for each instruction that was renamed, even on a wrong path, by number.
+pub fn Report.listing(self) -> List<Row> { rows_of(@program, @events) }
+
+pub fn Report.listing_table(self) -> Text { format_listing(@listing()) }
 
 pub fn Report.charges_table(self) -> Text { format_charges(@charges) }
 

@@ -3,13 +3,13 @@
 import random
 import renamer {
   Action, Condition, Config, Core, Entry, Event, HeldRegister, Hidden, Instruction, Name, Operand,
-  Operation, RegisterMap, Remap, Stats,
+  Operation, RegisterMap, Remap, Report, Row, Stats,
 }
 import ./model { Interpreter, Model, Tag }
 
 fn compare(program: [Instruction], config: Config, cycles: Size) -> Stats {
   var core = Core(program, config), model = Model(program, config), interpreter = Interpreter()
-  var numbering = Numbering(config.registers), last_retirement = 0
+  var numbering = Numbering(config.registers), last_retirement = 0, log = List<Event>()
   for cycle in 1..=cycles {
     expect core.is_done() == model.is_done()
     if core.is_done() {
@@ -32,6 +32,7 @@ fn compare(program: [Instruction], config: Config, cycles: Size) -> Stats {
     // At worst, a whole window is undone and then a division is renamed, runs and retires.
     expect cycle - last_retirement <= config.window + 14
 
+    log.append(events)
     expect_same_state(core, model, numbering)
     expect_same_holders(core, model, numbering, asked: cycle % config.registers)
   }
@@ -42,6 +43,10 @@ fn compare(program: [Instruction], config: Config, cycles: Size) -> Stats {
   expect_same_state(quiet, model, numbering)
   expect quiet.held_registers() == core.held_registers()
   expect core.charges() == model.charges() and quiet.charges() == model.charges()
+
+  // Many of these programs never end, so this reports on the run so far.
+  report = Report { program, events: log, stats: core.stats, values: [] }
+  expect_same_listing(report, model, numbering)
   core.stats
 }
 
@@ -124,6 +129,18 @@ fn expect_same_holders(core: Core, model: Model, numbering: Numbering, asked: In
   expect core.held_registers() == expected.sorted_by(held => held.register)
   expect core.holders(asked)
     == expected.filter(held => held.register == asked).flat_map(held => held.holders)
+}
+
+fn expect_same_listing(report: Report, model: Model, numbering: Numbering) {
+  rows = report.listing()
+  expect rows == model.rows
+    .sorted_by(row => row.id)
+    .map(row => Row { ..row, entry: numbering.entry(row.entry) })
+
+  expect rows.count(row => row.exit == :retired) == report.stats.retired
+  if model.is_done() {
+    expect rows.size == report.stats.retired + report.stats.discarded
+  }
 }
 
 test "they agree on any program and core" (program: List<Instruction>, config: Config) {

@@ -2,8 +2,8 @@
 // never reuses a register: each result gets a new tag, and it searches for whatever it needs.
 
 import renamer {
-  Action, Charge, Config, Entry, Event, Hidden, Hold, Holder, Instruction, Name, Operand,
-  RegisterMap, Remap, Role, Stats,
+  Action, Charge, Config, Entry, Event, Exit, Hidden, Hold, Holder, Instruction, Name, Operand,
+  RegisterMap, Remap, Role, Row, Stats,
 }
 
 // An index into Model.values. Tag 0 is the zero register. The model's events have tags where the
@@ -21,6 +21,10 @@ type InFlight {
   is_eliminated: Bool = false,
   cycles_left: Int = 1,
   is_canceled: Bool = false,
+  renamed_at: Int,
+  finished_at: Size? = none,
+  // What it referred to when it was renamed.
+  entry: Entry = Entry { left: none, right: none },
 }
 
 pub type Model {
@@ -36,6 +40,8 @@ pub type Model {
   in_use: Set<Tag> = Set.of([0]),
   // For each stalled cycle, the address of the oldest instruction and the kind of stall.
   stalls: List<(Int, Action)> = [],
+  // A row for each instruction that has left the window, in the order that they left.
+  pub rows: List<Row> = [],
 }
 
 pub fn Model.new(take program: List<Instruction>, config: Config) -> Model {
@@ -113,6 +119,22 @@ fn Model.note(edit self, id: Int, address: Int, action: Action) {
   })
 }
 
+fn Model.remove(edit self, position: Int, exit: Exit) {
+  InFlight { id, address, entry, is_eliminated, renamed_at, finished_at, .. } =
+    @window.remove(position)
+  @rows.push(Row {
+    id,
+    address,
+    instruction: @program[address],
+    entry,
+    is_eliminated,
+    renamed_at,
+    finished_at,
+    left_at: @stats.cycles,
+    exit,
+  })
+}
+
 fn Model.run_cycle(edit self) {
   @stats.cycles += 1
   for _ in 0..@config.width { @retire() }
@@ -135,7 +157,7 @@ fn Model.retire(edit self) {
   }
 
   @stats.retired += 1
-  _ = @window.remove(0)
+  @remove(0, :retired)
   value = if oldest.outputs is [_, tag] { @values[tag] } else { none }
   @note(oldest.id, oldest.address, :retired(value))
 }
@@ -151,6 +173,7 @@ fn Model.execute(edit self) -> Recovery {
     if held.is_canceled or held.cycles_left == 0 or inputs.size < held.inputs.size { continue }
     @window[position].cycles_left -= 1
     if held.cycles_left > 1 { continue }
+    @window[position].finished_at = @stats.cycles
 
     instruction = @program[held.address]
     if instruction is not :branch(_, _, _, target) {
@@ -180,7 +203,7 @@ fn Model.execute(edit self) -> Recovery {
     }
 
     @stats.restores += 1
-    @window.truncate(position + 1)
+    for _ in 0..wrong_count { @remove(position + 1, :dropped) }
     @map = held.map_before
     @note(held.id, held.address, :restored(wrong_count))
     return :restored
@@ -194,7 +217,7 @@ fn Model.walk(edit self) {
   for _ in 0..@config.width {
     if copy @window.last() is some(youngest) and youngest.is_canceled {
       @map = youngest.map_before
-      _ = @window.pop()
+      @remove(@window.size - 1, :undone)
       @note(youngest.id, youngest.address, :undone)
     }
   }
@@ -213,7 +236,7 @@ fn Model.rename(edit self) -> Bool {
   }
 
   inputs = names_read(instruction).map(name => @map[Int(name)])
-  var held = InFlight { id, address, inputs, map_before: @map }
+  var held = InFlight { id, address, inputs, map_before: @map, renamed_at: @stats.cycles }
   if name_written(instruction) is some(name) {
     var tag = Tag(@values.size)
     if @config.eliminates and (is_zeroing(instruction) or instruction is :move(_, _)) {
@@ -247,9 +270,10 @@ fn Model.rename(edit self) -> Bool {
     else => {}
   }
 
-  @window.push(held)
-  @stats.renamed += 1
+  if held.cycles_left == 0 { held.finished_at = @stats.cycles }
   entry = entry_of(held, instruction)
+  @window.push(InFlight { ..held, entry })
+  @stats.renamed += 1
   @note(id, address, if held.is_eliminated { :eliminated(entry) } else { :renamed(entry) })
   true
 }

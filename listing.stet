@@ -1,0 +1,125 @@
+// Lists each instruction that a run renamed, with its hidden registers and what became of it.
+
+import unicode
+import ./events { Action, Event }
+import ./isa { Address, Instruction, Operand }
+import ./pool { Hidden }
+import ./renaming { Entry }
+import ./window { Window }
+
+// How an instruction left the window. It's dropped by a checkpoint, or undone by a walk.
+pub type Exit = retired | dropped | undone
+
+pub data Row {
+  id: Size,
+  address: Address,
+  instruction: Instruction,
+  // The hidden registers that it was given.
+  entry: Entry,
+  is_eliminated: Bool,
+  // These three are cycles.
+  renamed_at: Size,
+  finished_at: Size?,
+  left_at: Size,
+  exit: Exit,
+}
+
+// What's known of an instruction before it leaves the window.
+type Progress { renaming: read Event, finished_at: Size? }
+
+// Returns a row for each instruction that left the window in these events, by number.
+pub fn rows_of(program: [Instruction], events: [Event]) -> List<Row> {
+  var rows = List<Row>(), progress = List<Progress>(), window = Window()
+  for event in events {
+    if event.action is :renamed(_) | :eliminated(_) {
+      progress.push(Progress { renaming: event, finished_at: none })
+    }
+
+    if is_finish(event.action, program[event.address]) {
+      progress[event.id].finished_at = event.cycle
+    }
+
+    for id in window.follow(event) { rows.push(row_of(program, progress[id], event)) }
+  }
+
+  rows.sort_by_int(row => row.id)
+  rows
+}
+
+fn is_finish(action: Action, instruction: Instruction) -> Bool {
+  match action {
+    :renamed(_) => instruction is :jump(_)
+    :eliminated(_) | :computed(_, _) | :confirmed | :restored(_) | :began_walk(_) => true
+    :out_of_registers | :window_full | :undone | :retired(_) => false
+  }
+}
+
+fn row_of(program: [Instruction], progress: Progress, leaving: Event) -> Row {
+  Event { id, address, action, cycle, .. } = progress.renaming
+  :renamed(entry) | :eliminated(entry) = action else panic("a row begins with a renaming")
+  Row {
+    id,
+    address,
+    instruction: program[address],
+    entry,
+    is_eliminated: action is :eliminated(_),
+    renamed_at: cycle,
+    finished_at: progress.finished_at,
+    left_at: leaving.cycle,
+    exit: match leaving.action {
+      :retired(_) => :retired
+      :restored(_) => :dropped
+      :undone => :undone
+      else => panic("nothing else takes an instruction out of the window")
+    },
+  }
+}
+
+// Returns the instruction with hidden registers for its names, as in `add p2, p1, 1`.
+pub fn Row.as_renamed(self) -> Text {
+  if @is_eliminated { return "shares {@result_text()}" }
+  match @instruction {
+    :set(_, number) => "set {@result_text()}, {number}"
+    :zero(_) => "zero {@result_text()}"
+    :move(_, _) => "move {@result_text()}, {input_text(@entry.left)}"
+    :compute(operation, _, _, right) => "{operation.name} {@result_text()}, {@inputs_text(right)}"
+    :branch(condition, _, right, target) => "{condition.name} {@inputs_text(right)}, @{target}"
+    :jump(target) => "jump @{target}"
+  }
+}
+
+fn Row.result_text(self) -> Text {
+  :remap(remap) = @entry.history else panic("a name that's written is given a register")
+  "p{remap.to}"
+}
+
+fn Row.inputs_text(self, right: Operand) -> Text {
+  second = if right is :number(number) { "{number}" } else { input_text(@entry.right) }
+  "{input_text(@entry.left)}, {second}"
+}
+
+fn input_text(input: Hidden?) -> Text {
+  register = input else panic("a name that's read is given a register")
+  "p{register}"
+}
+
+pub fn format_listing(listing: [Row]) -> Text {
+  var rows: List<List<Text>> = [
+    ["#", "at", "as written", "as renamed", "renamed", "finished", "left", "how"],
+  ]
+
+  for row in listing {
+    rows.push([
+      "{row.id}",
+      "@{row.address}",
+      "{row.instruction}",
+      row.as_renamed(),
+      "{row.renamed_at}",
+      row.finished_at.map(cycle => "{cycle}") else "never",
+      "{row.left_at}",
+      row.exit.name,
+    ])
+  }
+
+  unicode.format_table(rows, [:right, :right, :left, :left, :right, :right, :right])
+}

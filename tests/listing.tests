@@ -1,0 +1,84 @@
+import renamer { Config, Exit, Row }
+import ./cases { collatz, copy_then_add, euclid, report_of, wrong_branch }
+
+// Returns each row as renamed, the cycles when it was renamed, finished and left, and how it left.
+fn stories(rows: [Row]) -> List<(Text, Int, Size?, Int, Exit)> {
+  rows.map(row => (row.as_renamed(), row.renamed_at, row.finished_at, row.left_at, row.exit))
+}
+
+test "a row has its hidden registers, and an eliminated move shares one" {
+  expect stories(report_of(copy_then_add, Config { registers: 12 }).listing()) == [
+    ("set p1, 7", 1, 2, 3, :retired),
+    ("shares p1", 1, 1, 3, :retired),
+    ("add p2, p1, 1", 1, 3, 4, :retired),
+  ]
+
+  plain = report_of(copy_then_add, Config { registers: 12, eliminates: false })
+  expect stories(plain.listing()[1..])
+    == [("move p2, p1", 1, 3, 4, :retired), ("add p3, p1, 1", 1, 3, 4, :retired)]
+}
+
+test "the table includes the wrong path that a checkpoint dropped" {
+  expect report_of(wrong_branch, Config { width: 2, checkpoints: 1 }).listing_table() == """
+    #  at  as written     as renamed     renamed  finished  left  how
+    0  @0  set r1, 7      set p1, 7            1         2     3  retired
+    1  @1  move r2, r1    shares p1            1         1     3  retired
+    2  @2  mul r1, r1, 6  mul p2, p1, 6        2         5     6  retired
+    3  @3  bne r1, 0, @6  bne p2, 0, @6        2         6     7  retired
+    4  @4  zero r2        shares p0            3         3     6  dropped
+    5  @5  add r3, r1, 1  add p3, p2, 1        3     never     6  dropped
+    6  @6  move r4, r2    shares p0            4         4     6  dropped
+    7  @6  move r4, r2    shares p1            7         7     8  retired
+
+    """
+}
+
+test "an instruction leaves in the cycle that a walk reaches it" {
+  rows = report_of(wrong_branch, Config { width: 2, checkpoints: 0 }).listing()
+  expect stories(rows[4..7]) == [
+    ("shares p0", 3, 3, 7, :undone),
+    ("add p3, p2, 1", 3, none, 6, :undone),
+    ("shares p0", 4, 4, 6, :undone),
+  ]
+}
+
+test "if a checkpoint cuts a walk short, the rest is dropped" {
+  // The second branch has no checkpoint, and is found wrong two cycles before the first.
+  source = "div r1, r0, 0; add r2, r1, 0; add r2, r2, 0; bne r2, 0, end; bne r1, 0, end;"
+    + "zero r3;".repeat(4)
+    + "end:"
+
+  rows = report_of(source, Config { checkpoints: 1, width: 1 }).listing()
+  expect rows[4..].map(row => (row.left_at, row.exit))
+    == [(16, :dropped), (16, :dropped), (16, :dropped), (15, :undone), (14, :undone)]
+}
+
+test "every kind of instruction is shown with its hidden registers" {
+  source = "set r1, -3; zero r2; set r3, 0; xor r4, r1, r1; sub r1, r1, r2; blt r2, r1, @6; jump @7"
+  expect report_of(source, Config { eliminates: false }).listing().map(row => row.as_renamed()) == [
+    "set p1, -3",
+    "zero p2",
+    "set p3, 0",
+    "xor p4, p1, p1",
+    "sub p5, p1, p2",
+    "blt p2, p5, @6",
+    "jump @7",
+  ]
+
+  expect report_of(source).listing()[1..4].all(row => row.as_renamed() == "shares p0")
+}
+
+test "a jump finishes as it's renamed" {
+  expect stories(report_of("jump @1").listing()) == [("jump @1", 1, 1, 2, :retired)]
+}
+
+test "a loop has a row for each time that an instruction was renamed" {
+  rows = report_of(euclid, Config { registers: 12, checkpoints: 2 }).listing()
+  expect rows.size == 27 and rows.count(row => row.exit == :dropped) == 4
+  expect rows[6].as_renamed() == "mul p5, p3, p3"
+  expect report_of(collatz, Config { registers: 12 }).listing().size == 5358
+}
+
+test "an empty program has no rows" {
+  expect report_of("").listing().is_empty() and report_of("").listing_table().lines().size == 1
+}
