@@ -14,6 +14,7 @@ import ./events
 import ./holders
 import ./isa
 import ./listing
+import ./lives
 import ./meaning { ends_after, state_after }
 import ./pipeline
 import ./pool
@@ -51,6 +52,10 @@ pub type Role = renaming.Role
 pub type NoSuchRegister = holders.NoSuchRegister
 pub type Row = listing.Row
 pub type Exit = listing.Exit
+pub type Life = lives.Life
+pub type Computed = lives.Computed
+pub type Freed = lives.Freed
+pub type Cause = lives.Cause
 pub type Charge = charges.Charge
 
 pub data TooLong { max_events: Size }

@@ -5,6 +5,7 @@ import ./charges { Charge, format_charges }
 import ./events { Action, Event }
 import ./isa { Instruction, Name, name_count }
 import ./listing { Row, format_listing, rows_of }
+import ./lives { Life, format_lives, lives_of }
 import ./pipeline { Stats }
 import ./pool { zero_register }
 import ./renaming { Entry, RegisterMap }
@@ -25,6 +26,11 @@ pub fn Report.value_of(self, name: Name) -> Int { @values[Int(name)] }
 pub fn Report.listing(self) -> List<Row> { rows_of(@program, @events) }
 
 pub fn Report.listing_table(self) -> Text { format_listing(@listing()) }
+
+// Returns each use of a register by a new result, in the order that they began.
+pub fn Report.lives(self) -> List<Life> { lives_of(@events) }
+
+pub fn Report.lives_table(self) -> Text { format_lives(@program, @lives()) }
 
 pub fn Report.charges_table(self) -> Text { format_charges(@charges) }
 

@@ -2,8 +2,8 @@
 
 import random
 import renamer {
-  Action, Condition, Config, Core, Entry, Event, HeldRegister, Hidden, Instruction, Name, Operand,
-  Operation, RegisterMap, Remap, Report, Row, Stats,
+  Action, Condition, Config, Core, Entry, Event, HeldRegister, Hidden, Instruction, Life, Name,
+  Operand, Operation, RegisterMap, Remap, Report, Row, Stats,
 }
 import ./model { Interpreter, Model, Tag }
 
@@ -47,6 +47,10 @@ fn compare(program: [Instruction], config: Config, cycles: Size) -> Stats {
   // Many of these programs never end, so this reports on the run so far.
   report = Report { program, events: log, stats: core.stats, values: [] }
   expect_same_listing(report, model, numbering)
+  expect report.lives()
+    == model.lives.map(life => Life { ..life, register: numbering.registers[life.register] })
+
+  expect_lives_fill_the_registers(report, config.registers)
   core.stats
 }
 
@@ -141,6 +145,36 @@ fn expect_same_listing(report: Report, model: Model, numbering: Numbering) {
   if model.is_done() {
     expect rows.size == report.stats.retired + report.stats.discarded
   }
+}
+
+// This goes by the report alone. No life begins while its register has another, and after every
+// event, each register is p0, in one open life or free.
+fn expect_lives_fill_the_registers(report: Report, size: Int) {
+  var waiting = Deque.of(report.lives()), open = List<Life>()
+  var free = Set.of(List.filled_by(size - 1, index => Hidden(index + 1)))
+  for event in report.events {
+    if event.action is :renamed(_) and waiting.first()?.taken_by == event.id {
+      life = waiting.remove(0)
+      expect life.taken_at == event.cycle and free.has(life.register)
+      expect open.all(other => other.register != life.register)
+      open.push(life)
+      _ = free.swap_remove(life.register)
+    }
+
+    if event.action is :retired(_) | :restored(_) | :undone {
+      open.retain(
+        life => not (life.freed is some(freed)
+          and freed.cycle == event.cycle
+          and freed.id == event.id)
+      )
+    }
+
+    free.extend(event.freed)
+    expect open.all(life => life.register != 0 and not free.has(life.register))
+    expect free.size == event.free_count and open.size + free.size + 1 == size
+  }
+
+  expect waiting.is_empty() and open.all(life => life.freed is none)
 }
 
 test "they agree on any program and core" (program: List<Instruction>, config: Config) {

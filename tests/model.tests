@@ -2,8 +2,8 @@
 // never reuses a register: each result gets a new tag, and it searches for whatever it needs.
 
 import renamer {
-  Action, Charge, Config, Entry, Event, Exit, Hidden, Hold, Holder, Instruction, Name, Operand,
-  RegisterMap, Remap, Role, Row, Stats,
+  Action, Cause, Charge, Computed, Config, Entry, Event, Exit, Freed, Hidden, Hold, Holder,
+  Instruction, Life, Name, Operand, RegisterMap, Remap, Role, Row, Stats,
 }
 
 // An index into Model.values. Tag 0 is the zero register. The model's events have tags where the
@@ -42,6 +42,8 @@ pub type Model {
   stalls: List<(Int, Action)> = [],
   // A row for each instruction that has left the window, in the order that they left.
   pub rows: List<Row> = [],
+  // Each tag but 0 is one life, so tag 1's comes first.
+  pub lives: List<Life> = [],
 }
 
 pub fn Model.new(take program: List<Instruction>, config: Config) -> Model {
@@ -107,7 +109,17 @@ pub fn Model.step(edit self) -> List<Event> {
 }
 
 fn Model.note(edit self, id: Int, address: Int, action: Action) {
-  before = replace(edit @in_use, Set.of(@references()))
+  references = @references()
+  before = replace(edit @in_use, Set.of(references))
+  for edit life in @lives {
+    if life.freed is not none { continue }
+    count = references.count(tag => tag == life.register)
+    life.highest_count = max(life.highest_count, count)
+    if count == 0 {
+      life.freed = Freed { cycle: @stats.cycles, id, cause: cause_of(action) }
+    }
+  }
+
   @events.push(Event {
     cycle: @stats.cycles,
     id,
@@ -117,6 +129,11 @@ fn Model.note(edit self, id: Int, address: Int, action: Action) {
     freed: before.difference(@in_use).keys(),
     free_count: @config.registers - @in_use.size,
   })
+}
+
+fn cause_of(action: Action) -> Cause {
+  expect action is :retired(_) | :restored(_) | :undone
+  if action is :retired(_) { :retirement } else if action is :undone { :undo } else { :restore }
 }
 
 fn Model.remove(edit self, position: Int, exit: Exit) {
@@ -179,6 +196,7 @@ fn Model.execute(edit self) -> Recovery {
     if instruction is not :branch(_, _, _, target) {
       value = result_of(instruction, inputs)
       @values[held.outputs[1]] = value
+      @lives[held.outputs[1] - 1].computed = Computed { value, cycle: @stats.cycles }
       @note(held.id, held.address, :computed(held.outputs[1], value))
       continue
     }
@@ -242,6 +260,7 @@ fn Model.rename(edit self) -> Bool {
     if @config.eliminates and (is_zeroing(instruction) or instruction is :move(_, _)) {
       tag = if is_zeroing(instruction) { 0 } else { inputs[0] }
       held = InFlight { ..held, inputs: [], cycles_left: 0, is_eliminated: true }
+      if instruction is :move(_, _) and tag != 0 { @lives[tag - 1].shared_by.push(id) }
     } else if Set.of(@references()).size == @config.registers {
       @stats.register_stalls += 1
       @stalls.push((@window[0].address, :out_of_registers))
@@ -249,6 +268,7 @@ fn Model.rename(edit self) -> Bool {
       return false
     } else {
       @values.push(none)
+      @lives.push(Life { register: tag, taken_by: id, address, taken_at: @stats.cycles })
     }
 
     held.outputs = [@map[Int(name)], tag]
