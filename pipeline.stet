@@ -4,7 +4,9 @@
 part proofs/pipeline
 
 import ./calendar { Calendar }
-import ./charges { Charge, blank_ledger, format_charges, ranked }
+import ./charges {
+  Charge, adds_up_to, blank_ledger, format_charges, is_ledger_for, is_ranked, ranked,
+}
 import ./counter { counter_is_full, increment, plus }
 import ./events { Action, Event }
 import ./holders { HeldRegister, Hold, Holder, NoSuchRegister, format_holders }
@@ -126,6 +128,10 @@ pub type Core {
   // At each of those points, every name's register has that name's value, or will have.
   claim maps_hold_values(@path, @renamer.maps, @cells)
   claim every cell in @cells { cell.value is none or cell.value == cell.promised }
+
+  // Each stalled cycle is charged once.
+  claim is_ledger_for(@ledger, @program)
+  claim adds_up_to(@ledger, @stats.register_stalls, @stats.window_stalls)
 
   // A register that's needed never loses its value. A whole cycle may free one and then reuse it,
   // so this is about each action in a cycle.
@@ -265,7 +271,12 @@ fn Core.holds(self) -> List<(Hidden, Holder)> {
 }
 
 // Returns what the stalls so far were charged to, with the largest total first.
-pub fn Core.charges(self) -> List<Charge> { ranked(@ledger) }
+pub fn Core.charges(self) -> List<Charge> {
+  claim never panics
+  claim adds_up_to(result, @stats.register_stalls, @stats.window_stalls) and is_ranked(result)
+
+  ranked(@ledger)
+}
 
 pub fn Core.charges_table(self) -> Text { format_charges(@charges()) }
 

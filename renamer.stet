@@ -8,7 +8,7 @@
 pub module
 
 import ./assembler
-import ./charges
+import ./charges { adds_up_to, is_ranked }
 import ./counter { counter_is_full }
 import ./events
 import ./holders
@@ -87,6 +87,11 @@ pub fn run(
     ends_after(program, result.stats.retired) and every name: Name {
       result.value_of(name) == state_after(program, result.stats.retired).value_of(name)
     }
+  }
+
+  claim if succeeds {
+    adds_up_to(result.charges, result.stats.register_stalls, result.stats.window_stalls)
+      and is_ranked(result.charges)
   }
 
   var core = Core(program, config), log = List<Event>()
