@@ -2,8 +2,8 @@
 
 import unicode
 import ./isa { Address, Name }
-import ./pool { Hidden }
-import ./renaming { Role }
+import ./pool { Hidden, RegisterCount, occurrences, zero_register }
+import ./renaming { RegisterMap, Role }
 
 // One reference that an unretired instruction has to a register.
 pub data Hold {
@@ -24,6 +24,46 @@ pub data NoSuchRegister { register: Int }
 
 pub NoSuchRegister is Shown {
   fn text(self) -> Text { "the core has no register p{@register}" }
+}
+
+// Returns the references that no instruction holds: the permanent one, and then the map's.
+pub fn map_holds(map: RegisterMap) -> List<(Hidden, Holder)> {
+  claim every register: Hidden {
+    result.count(hold => hold.0 == register)
+      == Int(register == zero_register) + occurrences(map, register)
+  }
+
+  var holds: List<(Hidden, Holder)> = [(zero_register, :permanent)]
+  for name in Name.all { holds.push((map[Int(name)], :name(name))) }
+  holds
+}
+
+// Returns the holders of each of this many registers, in the order that they're given.
+pub fn group_by_register(
+  holds: [(Hidden, Holder)],
+  registers: RegisterCount,
+) -> List<List<Holder>> {
+  proved require every hold in holds { hold.0 < registers }
+  claim result.size == registers and is_grouping(result, holds)
+
+  var groups = List.filled(registers, List<Holder>())
+  for done, (register, holder) in holds {
+    invariant groups.size == registers and is_grouping(groups, holds[..done])
+
+    groups[register].push(holder)
+  }
+
+  groups
+}
+
+spec fn is_grouping(groups: [List<Holder>], holds: [(Hidden, Holder)]) -> Bool {
+  every register: Hidden {
+    if register < groups.size {
+      groups[register].size == holds.count(hold => hold.0 == register) and every holder: Holder {
+        groups[register].has(holder) == holds.has((register, holder))
+      }
+    }
+  }
 }
 
 // A register's holders take a line for the map and a line for each instruction, since one register

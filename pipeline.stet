@@ -9,12 +9,15 @@ import ./charges {
 }
 import ./counter { counter_is_full, increment, plus }
 import ./events { Action, Event }
-import ./holders { HeldRegister, Hold, Holder, NoSuchRegister, format_holders }
+import ./holders {
+  HeldRegister, Hold, Holder, NoSuchRegister, format_holders, group_by_register, map_holds,
+}
 import ./isa { Address, Instruction, Name, Operand, name_count }
 import ./meaning { State, ends_after, state_after }
-import ./pool { Hidden, RegisterCount, zero_register }
+import ./pool { Hidden, RegisterCount }
 import ./renaming {
   Effect, Entry, History, RegisterMap, Renamer, Request, maps_are_needed, needs_are_counted,
+  references,
 }
 
 pub type WindowSize = Size where it >= 1
@@ -235,21 +238,41 @@ pub fn Core.value_of(self, name: Name) -> Int? {
 // Returns a holder for each reference to a register. This searches the whole window, so to look at
 // many registers, use held_registers.
 pub fn Core.holders(self, register: Int) -> List<Holder> fails NoSuchRegister {
+  claim never panics
+  claim fails == not (0 <= register < @config.registers)
+  claim if succeeds { @has_holders(Hidden(register), result) }
+
   if not (0 <= register < @config.registers) { fail NoSuchRegister { register } }
   @holds().filter(hold => hold.0 == register).map(hold => hold.1)
 }
 
 // Returns each register that isn't free, in order, with its holders.
 pub fn Core.held_registers(self) -> List<HeldRegister> {
-  var registers = List.filled_by(@config.registers, register => HeldRegister {
-    register: Hidden(register),
-    value: @cells[register].value,
-    count: @renamer.pool.counts[register],
-    holders: [],
-  })
+  claim never panics
+  claim every held in result { @is_shown_as(held) }
+  claim every register: Hidden {
+    result.count(held => held.register == register) == Int(@renamer.needs(register))
+  }
 
-  for (register, holder) in @holds() { registers[register].holders.push(holder) }
-  registers.retain(held => held.count > 0)
+  proof needs_are_counted(@renamer)
+  var registers = List<HeldRegister>()
+  for index, holders in take group_by_register(@holds(), @config.registers) {
+    invariant every held in registers { @is_shown_as(held) }
+    invariant every register: Hidden {
+      registers.count(held => held.register == register)
+        == Int(register < index and @renamer.pool.count_of(register) > 0)
+    }
+
+    count = @renamer.pool.counts[index]
+    if count == 0 { continue }
+    registers.push(HeldRegister {
+      register: Hidden(index),
+      value: @cells[index].value,
+      count,
+      holders,
+    })
+  }
+
   registers
 }
 
@@ -257,17 +280,48 @@ pub fn Core.holders_table(self) -> Text { format_holders(@held_registers()) }
 
 // Returns every reference to any register: the core's own, the map's, and then the window's.
 fn Core.holds(self) -> List<(Hidden, Holder)> {
-  var holds: List<(Hidden, Holder)> = [(zero_register, :permanent)]
-  for name in Name.all { holds.push((@register_of(name), :name(name))) }
+  claim every register: Hidden {
+    result.count(hold => hold.0 == register) == @renamer.pool.count_of(register)
+  }
+
+  claim @lists_holds(result, @slots.size)
+  claim every hold in result { hold.0 < @config.registers } by {
+    prove result.count(other => other.0 == hold.0) > 0
+  }
+
+  var holds = map_holds(@renamer.map)
   for position in 0..@slots.size {
-    Slot { id, address, .. } = @slots[position]
-    awaits_undo = position >= @live_count()
-    for (register, role) in @renamer.window[position].holds() {
-      holds.push((register, :instruction(Hold { id, address, role, awaits_undo })))
+    invariant @lists_holds(holds, position)
+    invariant every register: Hidden {
+      holds.count(hold => hold.0 == register)
+        == references(@renamer.map, @renamer.window.items()[..position], register)
     }
+
+    holds.append(@instruction_holds(position))
   }
 
   holds
+}
+
+fn Core.instruction_holds(self, position: Size) -> List<(Hidden, Holder)> {
+  proved require position < @slots.size
+  claim every register: Hidden {
+    result.count(hold => hold.0 == register)
+      == @renamer.window.items()[position].references(register)
+  }
+
+  claim every register: Hidden {
+    every holder: Holder {
+      result.has((register, holder))
+        == (holder is :instruction(hold) and @holds_at(position, register, hold))
+    }
+  }
+
+  Slot { id, address, .. } = @slots[position]
+  awaits_undo = position >= @live_count()
+  @renamer.window[position].holds().map(
+    ((register, role)) => (register, Holder.instruction(Hold { id, address, role, awaits_undo }))
+  )
 }
 
 // Returns what the stalls so far were charged to, with the largest total first.

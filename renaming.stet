@@ -32,6 +32,14 @@ pub type Role = first_input | second_input | result | displaced | checkpoint(Nam
 
 // Returns each reference that an instruction holds, in the order of Role's cases.
 pub fn Entry.holds(self) -> List<(Hidden, Role)> {
+  claim every register: Hidden {
+    result.count(hold => hold.0 == register) == @references(register)
+  }
+
+  claim every register: Hidden {
+    every role: Role { result.has((register, role)) == @refers_to(register, role) }
+  }
+
   var holds = List<(Hidden, Role)>()
   if @left is some(register) { holds.push((register, :first_input)) }
   if @right is some(register) { holds.push((register, :second_input)) }
@@ -347,13 +355,13 @@ fn release_map(edit pool: Pool, map: RegisterMap) {
 // The claims above are written in terms of these definitions, which are never compiled.
 
 // The number of places that refer to a register. The core itself refers to the zero register.
-spec fn references(map: RegisterMap, window: [Entry], register: Hidden) -> Int {
+pub spec fn references(map: RegisterMap, window: [Entry], register: Hidden) -> Int {
   Int(register == zero_register)
     + occurrences(map, register)
     + window.sum(entry => entry.references(register))
 }
 
-spec fn Entry.references(self, register: Hidden) -> Int {
+pub spec fn Entry.references(self, register: Hidden) -> Int {
   claim result >= 0
 
   in_history = match @history {
@@ -363,6 +371,16 @@ spec fn Entry.references(self, register: Hidden) -> Int {
   }
 
   Int(@left == register) + Int(@right == register) + in_history
+}
+
+pub spec fn Entry.refers_to(self, register: Hidden, role: Role) -> Bool {
+  match role {
+    :first_input => @left == register
+    :second_input => @right == register
+    :result => @history is :remap(remap) and remap.to == register
+    :displaced => @history is :remap(remap) and remap.from == register
+    :checkpoint(name) => @history is :checkpoint(saved) and saved[Int(name)] == register
+  }
 }
 
 // Whether this is a true record of how one map became the next.
