@@ -1,6 +1,7 @@
-// Shows one short program cycle by cycle, and then a loop on cores with more or less of each thing.
+// Shows one short program cycle by cycle, explains another's stall, and then runs a loop on cores
+// with more or less of each thing.
 
-import renamer { Config }
+import renamer { Config, Core }
 import unicode
 
 const short_program = """
@@ -12,6 +13,28 @@ const short_program = """
         add r3, r1, 1
   end:  move r4, r2
   """
+
+const stalling_program = "set r1, 9\ndiv r2, r1, 2\n" + "add r3, r3, 1\n".repeat(10)
+
+fn explain_stall() {
+  program = renamer.assemble(stalling_program)
+  config = Config { registers: 10 }
+  report = renamer.run(program, config)
+  var core = Core(program, config)
+  core.run(5)
+
+  Console.print("With 10 registers, a division and then ten additions stall. Why?\n")
+  Console.print("The charges say that the core was waiting for the division:")
+  Console.print(report.charges_table())
+  Console.print("After cycle 5, additions that can't retire before it hold most of the registers:")
+  Console.print(core.holders_table())
+  Console.print(
+    "They finish early, but leave only when the division does, and #9 waits until then:"
+  )
+  Console.print(report.listing_table())
+  Console.print("In cycle 15, #3 retires and frees p3, which #9 takes:")
+  Console.print(report.lives_table())
+}
 
 // Adds up the steps that 1 to 30 take to reach 1 in the Collatz sequence. The total is left in r0.
 const collatz = """
@@ -73,5 +96,6 @@ fn main() {
     Console.print("Two wide, with {checkpoints.with_noun("checkpoint")}:\n{report.timeline()}")
   }
 
+  explain_stall()
   Console.print("A Collatz loop on six cores:\n{comparison()}")
 }
