@@ -49,14 +49,95 @@ To go a cycle at a time, make a `renamer.Core(program, config)`:
 | Call | What it does |
 |-|-|
 | `step()` | Runs one cycle, and returns its events |
-| `run(cycles)` | Runs up to that many cycles, and keeps only `stats` |
+| `run(cycles)` | Runs up to that many cycles, and keeps only `stats` and the charges |
 | `is_done()` | Says whether the program has ended |
 | `register_of(name)`, `value_of(name)` | Read the map as it is now, even on a wrong path |
 | `counts()` | Returns each hidden register's count of references |
 
-The demo shows both kinds of recovery, and compares six cores on one loop. Build and run it with
-`stet build demo/main.stet -o tmp/demo && tmp/demo`. bench/main.stet times the core, which took
-about 75 to 130 ns an instruction, on cores from the smallest to the largest.
+The demo shows both kinds of recovery, explains a stall, and compares six cores on one loop. Build
+and run it with `stet build demo/main.stet -o tmp/demo && tmp/demo`. bench/main.stet times the core,
+which took about 75 to 130 ns an instruction, on cores from the smallest to the largest.
+
+## Explaining a stall
+Four views say why a run went as it did. Looking at one never changes the run.
+
+| View | As data | As a table |
+|-|-|-|
+| Stall charges | `report.charges`, `core.charges()` | `report.charges_table()`, `core.charges_table()` |
+| Holders | `core.held_registers()`, `core.holders(3)` | `core.holders_table()` |
+| Renamed listing | `report.listing()` | `report.listing_table()` |
+| Lives | `report.lives()` | `report.lives_table()` |
+
+With 10 registers, this program stalls for 13 cycles:
+
+```stet
+program = renamer.assemble("set r1, 9\ndiv r2, r1, 2\n" + "add r3, r3, 1\n".repeat(10))
+report = renamer.run(program, Config { registers: 10 })
+var core = renamer.Core(program, Config { registers: 10 })
+core.run(5)
+Console.print(report.charges_table())
+Console.print(core.holders_table())
+Console.print(report.listing_table())
+Console.print(report.lives_table())
+```
+
+**The charges** say what the core was waiting for. Each stalled cycle goes to the address of the
+oldest instruction in the window, finished or not, and the largest sum comes first. Here that's the
+division, though it's an addition that has no register.
+```text
+at  instruction    for a register  for the window
+@1  div r2, r1, 2              12               0
+@5  add r3, r3, 1               1               0
+```
+
+**The holders** say who has the registers, with one holder for each reference: p0's permanent hold,
+the names, and then the unretired instructions, by number and address. After cycle 5 no name has p3,
+but #2 and #3 still do, and they can't retire before the division.
+```text
+register     value  count  holders
+p0               0      9  permanent, r0, r4, r5, r6, r7
+                           #1 @1 displaced
+                           #2 @2 first input, displaced
+p1               9      2  r1
+                           #1 @1 first input
+p2        none yet      2  r2
+                           #1 @1 result
+p3               1      3  #2 @2 result
+                           #3 @3 first input, displaced
+...
+```
+A checkpoint's hold reads `r2 in checkpoint`, and an instruction that a walk hasn't reached is marked
+`(yet to be undone)`. `holders` returns nothing for a free register, and fails with `NoSuchRegister`
+for one that the core lacks. It searches the whole window, so use `held_registers` to see them all.
+
+**The listing** has each instruction that was renamed, and the cycles when it was renamed, finished
+and left. #2 and #3 finish early and leave in cycle 15, and #9 isn't renamed until then.
+```text
+ #   at  as written     as renamed     renamed  finished  left  how
+ 0   @0  set r1, 9      set p1, 9            1         2     3  retired
+ 1   @1  div r2, r1, 2  div p2, p1, 2        1        14    15  retired
+ 2   @2  add r3, r3, 1  add p3, p0, 1        1         2    15  retired
+ 3   @3  add r3, r3, 1  add p4, p3, 1        1         3    15  retired
+...
+ 9   @9  add r3, r3, 1  add p3, p9, 1       15        16    17  retired
+...
+```
+An eliminated instruction reads `shares p1`. One on a wrong path is `dropped` by a checkpoint or
+`undone` by a walk. A row's `as_renamed()` returns that column's text.
+
+**The lives** follow each register from a new result taking it until it's freed, with the eliminated
+moves that shared it. The stall ends when #3 retires and frees p3, which #9 takes in the same cycle.
+```text
+register   #  taken by       cycle  value  cycle  highest count  freed by      cycle  shared by
+p1         0  set r1, 9          1      9      2              3  still held
+p2         1  div r2, r1, 2      1      4     14              2  still held
+p3         2  add r3, r3, 1      1      1      2              3  #3 retiring      15
+...
+p3         9  add r3, r3, 1     15      8     16              3  #10 retiring     18
+...
+```
+Each view of a report with a million events, or of a full core with 65,536 registers and as large a
+window, took under a second.
 
 ## The instructions
 The names are r0 to r7. Each holds a signed 64-bit number, and starts at 0. A line may begin with
@@ -118,21 +199,32 @@ These hold for the whole core (pipeline.stet), with any program and any Config:
   a checkpoint or a walk brought it back.
 - Every stall ends. Each cycle comes to an end, and `Core.run` with `window` + 15 cycles or more
   always retires an instruction or leaves the core done.
-- `assemble`, `run`, making a `Core`, and its `step`, `run` and `value_of` never panic, unless the
-  memory runs out or a count outgrows its type, which would take decades of running.
+- A register's holders are exactly what refers to it, each in its right role, and as many as its
+  count. `holders` refuses just the registers that the core lacks, and `held_registers` has each
+  one that isn't free, once, with its value and count.
+- A core's charges and a report's add up to the two stall totals. The largest sum comes first, and
+  ties go to the lower address.
+- `assemble`, `run`, making a `Core`, and its `step`, `run`, `value_of`, `holders`, `held_registers`
+  and `charges` never panic, unless the memory runs out or a count outgrows its type, which would
+  take decades of running.
 
 The six operations and the four comparisons are proved to give the answers that are described above.
 
 ## What's only tested
-The proofs stop at the values and the registers. They don't cover:
+The proofs don't cover:
 - The events and the totals, other than `stats.retired`.
 - The timing, other than the limit on a stall: latencies, width, guesses and how long recovery takes.
 - The order in which free registers are handed out, and when a branch gives up its checkpoint.
+- The order of holders and of held registers, and which address a stall is charged to.
+- The listing and the lives, which are worked out from the events.
 
 For those, thousands of random programs are compared, cycle by cycle, with a plain model that never
 reuses a register. That compares every total and every field of every event, apart from the order
-of registers that one action frees together. Each retired value is also compared with an interpreter
-that has no renaming.
+of registers that one action frees together, and all four views. Each retired value is also compared
+with an interpreter that has no renaming. Those runs also test that a register's lives never
+overlap, that the open lives, the free registers and p0 are all the registers after every event, and
+that the listing has a row for each instruction retired or thrown away.
 
-What the assembler makes of a text, the timeline, the summary, when `run` fails for `max_events`,
-and a long run's memory have tests of their own. Config's ranges are checked when one is made.
+What the assembler makes of a text, the timeline, the summary, the views' tables and their speed,
+when `run` fails for `max_events`, and a long run's memory have tests of their own. Config's ranges
+are checked when one is made.
