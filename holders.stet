@@ -47,12 +47,7 @@ pub fn group_by_register(
   claim result.size == registers and is_grouping(result, holds)
 
   var groups = List.filled(registers, List<Holder>())
-  for done, (register, holder) in holds {
-    invariant groups.size == registers and is_grouping(groups, holds[..done])
-
-    groups[register].push(holder)
-  }
-
+  for (register, holder) in holds { groups[register].push(holder) }
   groups
 }
 

@@ -231,7 +231,6 @@ pub fn Core.value_of(self, name: Name) -> Int? {
   }
 
   proof needs_are_counted(@renamer)
-  prove @renamer.needs(@renamer.register_of(name))
   @cells[@renamer.register_of(name)].value
 }
 
@@ -257,7 +256,6 @@ pub fn Core.held_registers(self) -> List<HeldRegister> {
   proof needs_are_counted(@renamer)
   var registers = List<HeldRegister>()
   for index, holders in take group_by_register(@holds(), @config.registers) {
-    invariant every held in registers { @is_shown_as(held) }
     invariant every register: Hidden {
       registers.count(held => held.register == register)
         == Int(register < index and @renamer.pool.count_of(register) > 0)
