@@ -42,7 +42,8 @@ None.
 - Asking for the holders of a register that the core lacks is refused.
 - In the listing, a jump or an eliminated instruction finishes as it's renamed, and a branch when it
   runs. If a checkpoint cuts a walk short, what wasn't yet undone is dropped.
-- A life runs from a new result taking a register until it's freed, on a wrong path too. p0 has none.
+- A life runs from a new result taking a register until it's freed, on a wrong path too.
+  p0 has none.
 - A stalled cycle is charged to the address of the oldest instruction in the window, finished or
   not. The largest sum comes first, and ties go to the lower address.
 - Each view of the largest default report, or of a full core with 65,536 registers and as large a

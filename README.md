@@ -106,9 +106,10 @@ p3               1      3  #2 @2 result
                            #3 @3 first input, displaced
 ...
 ```
-A checkpoint's hold reads `r2 in checkpoint`, and an instruction that a walk hasn't reached is marked
-`(yet to be undone)`. `holders` returns nothing for a free register, and fails with `NoSuchRegister`
-for one that the core lacks. It searches the whole window, so use `held_registers` to see them all.
+A checkpoint's hold reads `r2 in checkpoint`, and an instruction that a walk hasn't reached is
+marked `(yet to be undone)`. `holders` returns nothing for a free register, and fails with
+`NoSuchRegister` for one that the core lacks. Each call searches the whole window, so use
+`held_registers` to look at many.
 
 **The listing** has each instruction that was renamed, and the cycles when it was renamed, finished
 and left. #2 and #3 finish early and leave in cycle 15, and #9 isn't renamed until then.
