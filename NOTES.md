@@ -1,7 +1,11 @@
 # Notes
 
 ## Open questions
-None.
+- Is it right that a core refuses a program only when it gets to the instruction that can't fit?
+  Below 10 registers, p0 and the names can hold them all, so a new result would wait forever, which
+  rule 7 forbids. The ticket for small cores doesn't say what happens then. Whether a program gets
+  there depends on the way its branches go, so refusing it when the Core is made would also turn
+  down programs that fit. The price is that `step` and `Core.run` can fail after some good cycles.
 
 ## Rules that must always hold
 1. Every hidden register is either free or referenced, never both, and its count is exact.
@@ -12,7 +16,8 @@ None.
    back or a backward walk did.
 5. No more checkpoints are in use than the core was given.
 6. A program computes what it would if it ran one instruction at a time, on a core of any size.
-7. A stall always ends: running out of registers slows a program, but never stops it.
+7. A stall always ends: running out of registers slows a program, but never stops it. A program
+   that can't fit in a core at all is refused instead, as rule 14 says.
 8. No program, and no Config that's in range, makes the core panic.
 9. A Core's memory is in proportion to its program and its window, however long it runs.
 10. A register's holders are exactly what refers to it, and as many as its count.
@@ -21,6 +26,9 @@ None.
 12. The charges add up to the two stall totals, and the listing's rows to the instructions retired
     and thrown away.
 13. Looking at a view never changes a run.
+14. A core refuses a program just when the next instruction on its real path needs a register, and
+    p0 and the names hold them all with nothing left to retire. It says why, and what size would
+    do. That never happens with 10 registers or more.
 
 ## Other rules that a user would notice
 - Free registers are handed out in the order that they were freed.
@@ -29,6 +37,8 @@ None.
   a register.
 - A stall is a cycle in which renaming stopped short, even if it renamed something first. If the
   window is full and no register is free, it's a window stall.
+- A result that finds no register free and the window empty isn't a stall, and has no event or
+  charge. That cycle ends as usual, and each request for another is refused and changes nothing.
 - A branch takes its checkpoint when it's renamed, and gives it up when it runs. It never waits for
   one, and never borrows another branch's.
 - Nothing is renamed in the cycle that finds a wrong branch, so a walk takes at least one cycle.
