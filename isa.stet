@@ -90,6 +90,13 @@ pub proof fn comparisons_are_signed(left: Int, right: Int) {
   claim Condition.bge.holds(left, right) != Condition.blt.holds(left, right)
 }
 
+pub fn Instruction.written_name(self) -> Name? {
+  match self {
+    :set(name, _) | :zero(name) | :move(name, _) | :compute(_, name, _, _) => name
+    :branch(_, _, _, _) | :jump(_) => none
+  }
+}
+
 // Returns the name that this sets to zero, if its text alone shows that it does.
 pub fn Instruction.zeroed_name(self) -> Name? {
   match self {

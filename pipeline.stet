@@ -19,6 +19,7 @@ import ./renaming {
   Effect, Entry, History, RegisterMap, Renamer, Request, maps_are_needed, needs_are_counted,
   references,
 }
+import ./sizing { TooFewRegisters, enough_registers }
 
 pub type WindowSize = Size where it >= 1
 
@@ -332,8 +333,9 @@ pub fn Core.charges(self) -> List<Charge> {
 
 pub fn Core.charges_table(self) -> Text { format_charges(@charges()) }
 
-// Runs until the program is done, or for this many cycles if that comes first.
-pub fn Core.run(edit self, cycles: Size) {
+// Runs until the program is done, or for this many cycles if that comes first. If the core turns
+// out to be too small for the program, this fails, and keeps the cycles that it could run.
+pub fn Core.run(edit self, cycles: Size) fails TooFewRegisters {
   claim never panics except [counter_is_full]
   claim terminates
 
@@ -348,20 +350,40 @@ pub fn Core.run(edit self, cycles: Size) {
       or @wait() <= @config.window + 15 - passed
 
     if @is_done() { return }
+    if @is_too_small() { fail @refusal() }
     @run_cycle()
   }
 
   proof wait_is_short(self)
 }
 
-// Runs one cycle, unless the program is done, and returns what happened in it.
-pub fn Core.step(edit self) -> List<Event> {
+// Runs one cycle, unless the program is done, and returns what happened in it. If the core is too
+// small to go on, this fails and changes nothing.
+pub fn Core.step(edit self) -> List<Event> fails TooFewRegisters {
   claim never panics except [counter_is_full]
   claim terminates
 
+  if @is_too_small() { fail @refusal() }
   @recording = Recording { free_count: @renamer.pool.free.size }
   @run(1)
   (@recording.take() else panic("only step ends a recording")).events
+}
+
+// Says whether the next instruction needs a register, with none free and nothing left to free one.
+// With the window empty no guess is open, so the program really does get to that instruction.
+fn Core.is_too_small(self) -> Bool {
+  @slots.is_empty()
+    and @renamer.pool.free.is_empty()
+    and @decoded.get(@next_address)?.request.effect is some(:write(_, :fresh))
+}
+
+fn Core.refusal(self) -> TooFewRegisters {
+  TooFewRegisters {
+    registers: @config.registers,
+    address: @next_address,
+    instruction: @program[@next_address],
+    enough: enough_registers(@program),
+  }
 }
 
 // Records an action that has just been taken, if step was called.
@@ -667,6 +689,8 @@ fn Core.rename_one(edit self) -> Bool {
   proof maps_are_needed(@renamer)
   decoded = @decoded[address]
   entry = @renamer.rename(decoded.request) else {
+    // With nothing to wait for, this isn't a stall. The next cycle is refused instead.
+    if @slots.is_empty() { return false }
     increment(edit @stats.register_stalls)
     increment(edit @ledger[@slots[0].address].register_stalls)
     @note(id, address, :out_of_registers)

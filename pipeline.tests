@@ -61,7 +61,7 @@ test "a full window is a different stall" {
   expect stats.window_stalls == 13 and stats.register_stalls == 0
 }
 
-test "the smallest core runs on when every name has a register of its own" {
+test "a core of 10 registers runs on when every name has a register of its own" {
   fill = Name.all.map(name => "set {name.name}, 1;").join("")
   core = finished(fill + "add r1, r1, r2;".repeat(20), Config { registers: 10 })
   expect core.value_of(:r1) == 21

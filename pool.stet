@@ -3,7 +3,6 @@
 must only panic explicitly
 
 import ./counter { counter_is_full }
-import ./isa { name_count }
 
 // A hidden register's number. The usual term for one is a physical register.
 pub type Hidden = u16
@@ -11,13 +10,13 @@ pub type Hidden = u16
 // This always holds zero. The core itself keeps a reference to it, so it's never free.
 pub const zero_register: Hidden = 0
 
-// With fewer than this, the zero register and one for each name could be all that there are, and
-// the next result would wait forever. The upper limit is what a Hidden can number.
-pub type RegisterCount = Int where name_count + 2 <= it <= 1 << 16
+// The fewest are the zero register, one for a value and one for the result that replaces it. The
+// upper limit is what a Hidden can number.
+pub type RegisterCount = Int where 3 <= it <= 1 << 16
 
 // The register that has been free for longest is at the front of the queue.
 pub type Pool { pub readonly counts: List<Int>, pub readonly free: Deque<Hidden> }
-  claim name_count + 2 <= @counts.size <= 1 << 16
+  claim 3 <= @counts.size <= 1 << 16
   claim every count in @counts { count >= 0 }
 
   // A register is in the queue once if nothing refers to it, and otherwise isn't there at all.

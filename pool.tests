@@ -1,5 +1,5 @@
 test "every register but the zero register can be allocated once" {
-  size = each(10, 1 << 16)
+  size = each(3, 10, 1 << 16)
   var pool = Pool(size, 1)
   for register in 1..size { expect pool.allocate() == Hidden(register) }
   expect pool.allocate() is none

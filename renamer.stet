@@ -20,6 +20,7 @@ import ./pipeline
 import ./pool
 import ./renaming
 import ./report
+import ./sizing
 
 pub type Name = isa.Name
 pub type Operation = isa.Operation
@@ -34,6 +35,7 @@ pub type RegisterCount = pool.RegisterCount
 pub type WindowSize = pipeline.WindowSize
 pub type Width = pipeline.Width
 pub type Core = pipeline.Core
+pub type TooFewRegisters = sizing.TooFewRegisters
 
 pub type Report = report.Report
 pub type Stats = pipeline.Stats
@@ -79,7 +81,7 @@ pub fn run(
   program: [Instruction],
   config: Config = Config {},
   max_events: Size = 1_000_000,
-) -> Report fails TooLong {
+) -> Report fails TooLong | TooFewRegisters {
   claim never panics except [counter_is_full]
 
   // On any core, the program gives the answers that it would if it ran one instruction at a time.

@@ -53,7 +53,8 @@ test "the timeline shows the map where it changes, and a long stall once" {
 }
 
 test "a core's sizes have the ranges and the defaults that README.md gives" {
-  expect [9, 10, 65_536, 65_537].filter_map(size => RegisterCount.of(size)) == [10, 65_536]
+  expect [2, 3, 9, 10, 65_536, 65_537].filter_map(size => RegisterCount.of(size))
+    == [3, 9, 10, 65_536]
   expect [0, 1, 64, 65].filter_map(size => Width.of(size)) == [1, 64]
   expect [0, 1].filter_map(size => WindowSize.of(size)) == [1]
   expect Config {}

@@ -18,7 +18,7 @@ const source = """
 
 const cores: List<(Text, Config)> = [
   ("default", Config {}),
-  ("smallest", Config { registers: 10, checkpoints: 0, window: 4, width: 1 }),
+  ("narrow", Config { registers: 10, checkpoints: 0, window: 4, width: 1 }),
   ("walking", Config { checkpoints: 0 }),
   ("large", Config { registers: 512, checkpoints: 64, window: 512, width: 8 }),
   ("largest", Config { registers: 1 << 16, checkpoints: 1 << 16, window: 1 << 20, width: 64 }),

@@ -18,6 +18,13 @@ fn compare(program: [Instruction], config: Config, cycles: Size) -> Stats {
       break
     }
 
+    if model.refused_at is some(address) {
+      expect core.step() fails refusal and refusal.address == address
+      expect address == interpreter.address
+      expect_same_state(core, model, numbering)
+      break
+    }
+
     events = core.step()
     expected = model.step()
     expect events.size == expected.size
@@ -39,7 +46,12 @@ fn compare(program: [Instruction], config: Config, cycles: Size) -> Stats {
 
   // Neither recording events nor looking at the views makes any difference to a run.
   var quiet = Core(program, config)
-  quiet.run(cycles)
+  if model.refused_at is some(address) and model.stats.cycles < cycles {
+    expect quiet.run(cycles) fails refusal and refusal.address == address
+  } else {
+    quiet.run(cycles)
+  }
+
   expect_same_state(quiet, model, numbering)
   expect quiet.held_registers() == core.held_registers()
   expect core.charges() == model.charges() and quiet.charges() == model.charges()

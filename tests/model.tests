@@ -44,6 +44,8 @@ pub type Model {
   pub rows: List<Row> = [],
   // Each tag but 0 is one life, so tag 1's comes first.
   pub lives: List<Life> = [],
+  // The address of a result that found no register, and no instruction to wait for.
+  pub refused_at: Int? = none,
 }
 
 pub fn Model.new(take program: List<Instruction>, config: Config) -> Model {
@@ -262,6 +264,11 @@ fn Model.rename(edit self) -> Bool {
       held = InFlight { ..held, inputs: [], cycles_left: 0, is_eliminated: true }
       if instruction is :move(_, _) and tag != 0 { @lives[tag - 1].shared_by.push(id) }
     } else if Set.of(@references()).size == @config.registers {
+      if @window.is_empty() {
+        @refused_at = address
+        return false
+      }
+
       @stats.register_stalls += 1
       @stalls.push((@window[0].address, :out_of_registers))
       @note(id, address, :out_of_registers)
