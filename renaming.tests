@@ -101,7 +101,7 @@ fn Renamer.expect_exact_counts(self) {
 type Step = rename(Request) | branch | retire | confirm(u8) | restore(u8) | undo
 
 test "counts stay exact, and recovery brings back the map, in any order" (steps: List<Step>) {
-  var renamer = Renamer(10, 2)
+  var renamer = Renamer(each(3, 10), 2)
 
   // This has the map as it was just before each instruction in the window.
   var maps = List<RegisterMap>()

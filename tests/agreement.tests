@@ -5,7 +5,7 @@ import renamer {
   Action, Condition, Config, Core, Entry, Event, HeldRegister, Hidden, Instruction, Life, Name,
   Operand, Operation, RegisterMap, Remap, Report, Row, Stats,
 }
-import ./model { Interpreter, Model, Tag }
+import ./model { Interpreter, Model, Tag, fewest_registers }
 
 fn compare(program: [Instruction], config: Config, cycles: Size) -> Stats {
   var core = Core(program, config), model = Model(program, config), interpreter = Interpreter()
@@ -19,8 +19,12 @@ fn compare(program: [Instruction], config: Config, cycles: Size) -> Stats {
     }
 
     if model.refused_at is some(address) {
-      expect core.step() fails refusal and refusal.address == address
+      expect core.step() fails refusal
+        and refusal.address == address
+        and refusal.enough >= fewest_registers(program, config.eliminates, 1000)
+
       expect address == interpreter.address
+      expect config.registers < fewest_registers(program, config.eliminates, core.stats.retired + 1)
       expect_same_state(core, model, numbering)
       break
     }
@@ -43,6 +47,8 @@ fn compare(program: [Instruction], config: Config, cycles: Size) -> Stats {
     expect_same_state(core, model, numbering)
     expect_same_holders(core, model, numbering, asked: cycle % config.registers)
   }
+
+  expect fewest_registers(program, config.eliminates, core.stats.retired) <= config.registers
 
   // Neither recording events nor looking at the views makes any difference to a run.
   var quiet = Core(program, config)
@@ -221,24 +227,48 @@ fn random_program(edit rng: random.Rng) -> List<Instruction> {
 
 fn pick<T: Copy>(edit rng: random.Rng, choices: [T]) -> T { choices[rng.below(choices.size)] }
 
+fn random_config(edit rng: random.Rng, registers: Int) -> Config {
+  Config {
+    registers,
+    checkpoints: rng.below(4),
+    window: 1 + rng.below(24),
+    width: 1 + rng.below(4),
+    eliminates: rng.below(5) > 0,
+  }
+}
+
 test "they agree on busy programs in small cores" {
   set_time_limit(120s)
 
   var rng = random.new(1), runs = List<Stats>()
   for _ in 0..3000 {
-    config = Config {
-      registers: 10 + rng.below(4),
-      checkpoints: rng.below(4),
-      window: 1 + rng.below(24),
-      width: 1 + rng.below(4),
-      eliminates: rng.below(5) > 0,
-    }
-
+    registers = 10 + rng.below(4)
+    config = random_config(edit rng, registers)
     runs.push(compare(random_program(edit rng), config, 120))
   }
 
   // The programs have to reach the hard cases for this test to mean much.
   expect runs.count(stats => stats.register_stalls > 0) > 100
+  expect runs.count(stats => stats.register_stalls > 0 and stats.window_stalls > 0) > 30
+  expect runs.count(stats => stats.restores > 0 and stats.walks > 0) > 30
+  expect runs.count(stats => stats.walk_cycles > stats.walks) > 50
+}
+
+test "they agree in cores of 3 to 9 registers, which refuse just the programs that can't fit" {
+  set_time_limit(120s)
+
+  var rng = random.new(2), runs = List<Stats>(), refused = 0, just_fit = 0
+  for _ in 0..3000 {
+    registers = 3 + rng.below(7)
+    config = random_config(edit rng, registers)
+    program = random_program(edit rng)
+    stats = compare(program, config, 120)
+    runs.push(stats)
+    refused += Int(fewest_registers(program, config.eliminates, stats.retired + 1) > registers)
+    just_fit += Int(fewest_registers(program, config.eliminates, 1000) == registers)
+  }
+
+  expect refused > 300 and just_fit > 300
   expect runs.count(stats => stats.register_stalls > 0 and stats.window_stalls > 0) > 30
   expect runs.count(stats => stats.restores > 0 and stats.walks > 0) > 30
   expect runs.count(stats => stats.walk_cycles > stats.walks) > 50

@@ -335,6 +335,28 @@ pub fn Interpreter.step(edit self, program: [Instruction]) -> Int? {
   @values[Int(name)]
 }
 
+// Returns the fewest registers that a program's first instructions fit in, by README.md's rule for
+// choosing a size. This knows nothing of cycles, windows or guesses.
+pub fn fewest_registers(program: [Instruction], eliminates: Bool, count: Int) -> Int {
+  // Each name has the number of the step that made its result, or 0 for p0.
+  var interpreter = Interpreter(), results = [0; 8], fewest = 3
+  for step in 1..=count {
+    instruction = program.get(interpreter.address) else break
+    _ = interpreter.step(program)
+    name = name_written(instruction) else continue
+    if eliminates and is_zeroing(instruction) {
+      results[Int(name)] = 0
+    } else if eliminates and instruction is :move(_, source) {
+      results[Int(name)] = results[Int(source)]
+    } else {
+      fewest = max(fewest, Set.of(results).count(result => result != 0) + 2)
+      results[Int(name)] = step
+    }
+  }
+
+  fewest
+}
+
 fn names_read(instruction: Instruction) -> List<Name> {
   match instruction {
     :compute(_, _, left, :register(right)) | :branch(_, left, :register(right), _) => [left, right]
