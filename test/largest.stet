@@ -12,6 +12,7 @@ fn main() {
   // Each of these has close to the million events that a report keeps by default.
   view_report("results", counted_loop(140_000, ""), Config {})
   view_report("stalls", counted_loop(47_000, "div r2, r2, 1\n"), Config { registers: 10 })
+  view_report("the smallest core", "add r1, r1, 1\n".repeat(199_000), Config { registers: 3 })
   view_report("jumps", List.filled_by(499_000, at => "jump @{at + 1}\n").join(""), largest)
   view_report("one shared register", counted_loop(60_000, "move r2, r7\n".repeat(4)), largest)
   view_report("many charges", "add r1, r1, 1\n".repeat(199_000), Config { window: 1 })
@@ -24,6 +25,24 @@ fn main() {
   view_full_core("results", "div r1, r1, r1\n")
   view_full_core("checkpoints", "bne r1, r1, end\n")
   view_full_core("moves", "move r2, r1\n")
+
+  refuse_long_program()
+}
+
+// The core is too small for only the last instruction, and finds that out with no events kept.
+fn refuse_long_program() {
+  program = renamer.assemble("add r1, r1, 1\n".repeat(1_000_000) + "set r2, 1\nset r3, 1")
+  var core = Core(program, Config { ..largest, registers: 3 })
+  start = Clock.monotonic()
+  core.run(Size.largest()) catch refusal {
+    elapsed = Clock.monotonic() - start
+    Console.print("Refused in {elapsed}: {refusal}")
+    insist(refusal.address == 1_000_001 and refusal.enough == 5, "the refusal is wrong")
+    insist(elapsed < time_limit, "the refusal took {elapsed}")
+    return
+  }
+
+  fail Unmet { problem: "the program wasn't refused" }
 }
 
 fn counted_loop(passes: Int, body: Str) -> Text {
