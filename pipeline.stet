@@ -16,10 +16,10 @@ import ./isa { Address, Instruction, Name, Operand, name_count }
 import ./meaning { State, ends_after, state_after }
 import ./pool { Hidden, RegisterCount }
 import ./renaming {
-  Effect, Entry, History, RegisterMap, Renamer, Request, maps_are_needed, needs_are_counted,
-  references,
+  Effect, Entry, History, RegisterMap, Renamer, Request, full_idle_core_is_small, maps_are_needed,
+  needs_are_counted, references,
 }
-import ./sizing { TooFewRegisters, enough_registers }
+import ./sizing { TooFewRegisters, enough_registers, is_written, writes, written_names }
 
 pub type WindowSize = Size where it >= 1
 
@@ -132,6 +132,11 @@ pub type Core {
   // At each of those points, every name's register has that name's value, or will have.
   claim maps_hold_values(@path, @renamer.maps, @cells)
   claim every cell in @cells { cell.value is none or cell.value == cell.promised }
+
+  // A name that the program never writes takes no register.
+  claim every name: Name {
+    is_written(@program, name) or @renamer.maps[0][Int(name)] == 0
+  }
 
   // Each stalled cycle is charged once.
   claim is_ledger_for(@ledger, @program)
@@ -340,10 +345,17 @@ pub fn Core.run(edit self, cycles: Size) fails TooFewRegisters {
   claim terminates
 
   // No stall lasts forever. At worst, a whole window is undone and then a division has to run.
-  claim if cycles >= @config.window + 15 { @is_done() or @stats.retired > old @stats.retired }
+  claim if succeeds and cycles >= @config.window + 15 {
+    @is_done() or @stats.retired > old @stats.retired
+  }
+
+  claim if fails refusal { @cannot_go_on() and @is_explained_by(refusal) }
+  claim if cycles > 0 and (old self).cannot_go_on() { fails and identical(self, old self) }
+  claim if fails and cycles <= 1 { (old self).cannot_go_on() }
 
   proof wait_is_short(self)
   for passed in 0..cycles {
+    invariant if passed == 0 { identical(self, old self) } else { not (old self).cannot_go_on() }
     invariant @stats.retired >= old @stats.retired
     invariant @is_done()
       or @stats.retired > old @stats.retired
@@ -362,6 +374,8 @@ pub fn Core.run(edit self, cycles: Size) fails TooFewRegisters {
 pub fn Core.step(edit self) -> List<Event> fails TooFewRegisters {
   claim never panics except [counter_is_full]
   claim terminates
+  claim fails == (old self).cannot_go_on()
+  claim if fails refusal { identical(self, old self) and @is_explained_by(refusal) }
 
   if @is_too_small() { fail @refusal() }
   @recording = Recording { free_count: @renamer.pool.free.size }
@@ -372,12 +386,19 @@ pub fn Core.step(edit self) -> List<Event> fails TooFewRegisters {
 // Says whether the next instruction needs a register, with none free and nothing left to free one.
 // With the window empty no guess is open, so the program really does get to that instruction.
 fn Core.is_too_small(self) -> Bool {
+  claim result == @cannot_go_on()
+
+  proof full_idle_core_is_small(@renamer, Name.all)
   @slots.is_empty()
     and @renamer.pool.free.is_empty()
     and @decoded.get(@next_address)?.request.effect is some(:write(_, :fresh))
 }
 
 fn Core.refusal(self) -> TooFewRegisters {
+  proved require @cannot_go_on()
+  claim @is_explained_by(result)
+
+  proof full_idle_core_is_small(@renamer, written_names(@program))
   TooFewRegisters {
     registers: @config.registers,
     address: @next_address,
@@ -409,7 +430,10 @@ inline fn Core.note(edit self, id: Size, address: Address, action: Action) {
 // The stages run last to first, so that an instruction passes through at most one in a cycle.
 fn Core.run_cycle(edit self) {
   claim @stats.retired >= old @stats.retired
-  claim (old self).is_done() or @stats.retired > old @stats.retired or @wait() < (old self).wait()
+  claim (old self).is_done()
+    or (old self).is_too_small()
+    or @stats.retired > old @stats.retired
+    or @wait() < (old self).wait()
 
   @stats.cycles = @calendar.cycle
   @retire_finished()
@@ -587,6 +611,11 @@ fn Core.resolve(edit self, position: Size, is_taken: Bool, target: Address) {
   @next_address = if is_taken { target } else { address + 1 }
   @path = proof_only(@path[..position + 1] + [@path[position].after(@program[address])])
   @finish_branch(position)
+
+  // These steps keep the proof of the first two claims short.
+  prove keeps_oldest(old self, self)
+  prove @renamer.maps[position + 1] == (old @renamer).maps[position]
+
   wrong_count = @slots.size - position - 1
   if @renamer.restore(position) {
     spec slots = @slots.items()
@@ -596,6 +625,7 @@ fn Core.resolve(edit self, position: Size, is_taken: Bool, target: Address) {
       @slots.pop_back()
     }
 
+    prove @slots.items()[0] == slots[0]
     @recovery = :restored
     increment(edit @stats.restores)
     @note(id, address, :restored(wrong_count))
@@ -644,7 +674,7 @@ fn Core.undo_youngest(edit self, remaining: Size) {
 fn Core.rename_next(edit self) {
   proved require @recovery is :idle and @calendar.cycle == @stats.cycles + 1
   claim keeps_oldest(old self, self)
-  claim (old self).is_done() or @live() > 0
+  claim (old self).is_done() or (old self).is_too_small() or @live() > 0
 
   for step in 0..@config.width {
     invariant keeps_oldest(old self, self)
@@ -662,7 +692,7 @@ fn Core.rename_next(edit self) {
 fn Core.rename_one(edit self) -> Bool {
   proved require @recovery is :idle and @calendar.cycle == @stats.cycles + 1
   claim keeps_oldest(old self, self)
-  claim (old self).is_done() or @live() > 0
+  claim (old self).is_done() or (old self).is_too_small() or @live() > 0
   claim if result { @live() > 0 }
 
   // Overwriting a name never changes another's value, even one that shared its register.

@@ -20,7 +20,7 @@ import ./pipeline
 import ./pool
 import ./renaming
 import ./report
-import ./sizing
+import ./sizing { written_names }
 
 pub type Name = isa.Name
 pub type Operation = isa.Operation
@@ -94,6 +94,11 @@ pub fn run(
   claim if succeeds {
     adds_up_to(result.charges, result.stats.register_stalls, result.stats.window_stalls)
       and is_ranked(result.charges)
+  }
+
+  // Two more registers than the names that a program writes are enough, so 10 always are.
+  claim if fails TooFewRegisters(refusal) {
+    config.registers < refusal.enough <= 10 and refusal.enough == written_names(program).size + 2
   }
 
   var core = Core(program, config), log = List<Event>()

@@ -127,8 +127,11 @@ pub fn Renamer.rename(edit self, request: Request) -> Entry? {
       and if entry.history is :remap(remap) { remap.to < @pool.counts.size }
   }
 
-  // A stall can't outlast the instructions that are ahead of it.
-  claim if (old @window).is_empty() { result is not none }
+  // A stall can't outlast the instructions that are ahead of it, unless the names hold every
+  // register, which takes a small core.
+  claim if (old @window).is_empty() and result is none {
+    @names_hold_all() and @pool.counts.size < name_count + 2
+  }
 
   // A copy shares its source's register, and only the name that's written changes.
   claim if result is not none and request.effect is :write(name, :shared_with(source)) {
@@ -154,7 +157,7 @@ pub fn Renamer.rename(edit self, request: Request) -> Entry? {
   }
 
   proof needs_are_counted(self)
-  proof idle_core_has_a_free_register(self)
+  proof full_idle_core_is_small(self, Name.all)
 
   // The inputs are looked up first, since an instruction may overwrite one of them.
   var entry = Entry {
@@ -421,6 +424,13 @@ spec fn Entry.needs(self, register: Hidden) -> Bool {
     or (@history is :checkpoint(saved) and saved.has(register))
 }
 
+// Whether every register but the zero register is some name's.
+pub spec fn Renamer.names_hold_all(self) -> Bool {
+  every register: Hidden {
+    if 0 < register < @pool.counts.size { @map.has(register) }
+  }
+}
+
 pub proof fn needs_are_counted(renamer: Renamer) {
   claim every register: Hidden {
     renamer.needs(register) == (renamer.pool.count_of(register) > 0)
@@ -446,17 +456,28 @@ proof fn register_is_needed(renamer: Renamer, position: Int, at: Int) {
   if position < renamer.window.size { register_is_needed(renamer, position + 1, at) }
 }
 
-// Eight names and the zero register can't use up ten registers.
-proof fn idle_core_has_a_free_register(renamer: Renamer) {
-  claim if renamer.window.is_empty() { not renamer.pool.free.is_empty() }
+// If only these names are off the zero register, they can't use up two more registers than that.
+pub proof fn full_idle_core_is_small(renamer: Renamer, names: [Name]) {
+  require every name: Name {
+    names.has(name) or renamer.register_of(name) == zero_register
+  }
 
-  if renamer.window.is_empty() and renamer.pool.free.is_empty() {
-    first_nine: [Hidden] = [1, 2, 3, 4, 5, 6, 7, 8, 9]
-    prove every register in first_nine { renamer.map.has(register) } by {
-      prove occurrences(renamer.pool.free.items(), register) == 0
+  claim if renamer.window.is_empty() { renamer.pool.free.is_empty() == renamer.names_hold_all() }
+  claim if renamer.names_hold_all() { renamer.pool.counts.size < names.size + 2 }
+
+  prove if not renamer.pool.free.is_empty() {
+    occurrences(renamer.pool.free.items(), renamer.pool.free.items()[0]) > 0
+  }
+
+  if renamer.names_hold_all() {
+    held = names.map(name => Int(renamer.register_of(name)))
+    registers = range_list(1, renamer.pool.counts.size)
+    prove every register in registers { held.has(register) } by {
+      prove renamer.map.has(Hidden(register))
+      prove any name: Name { renamer.register_of(name) == register }
     }
 
-    pigeonhole(first_nine, register => register, renamer.map)
+    pigeonhole(registers, register => register, held)
   }
 }
 

@@ -21,5 +21,25 @@ pub TooFewRegisters is Shown {
 
 // That's p0, one for each name that the program writes, and one for the next result.
 pub fn enough_registers(program: [Instruction]) -> Int {
+  claim result == written_names(program).size + 2
+
   Name.all.count(name => program.any(instruction => instruction.written_name() == name)) + 2
+}
+
+// The claims about sizes are written in terms of these definitions, which are never compiled.
+
+pub spec fn written_names(program: [Instruction]) -> [Name] {
+  claim result.size <= 8
+  claim every name: Name { result.has(name) == is_written(program, name) }
+
+  Name.all.filter(name => is_written(program, name))
+}
+
+pub spec fn is_written(program: [Instruction], name: Name) -> Bool {
+  any instruction in program { writes(instruction, name) }
+}
+
+pub spec fn writes(instruction: Instruction, name: Name) -> Bool {
+  instruction is :set(written, _) | :zero(written) | :move(written, _) | :compute(_, written, _, _)
+    and written == name
 }

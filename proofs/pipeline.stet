@@ -191,9 +191,31 @@ spec fn Core.goes(self, position: Int, is_taken: Bool, target: Int) -> Bool {
   }
 }
 
-spec fn writes(instruction: Instruction, name: Name) -> Bool {
-  instruction is :set(written, _) | :zero(written) | :move(written, _) | :compute(_, written, _, _)
-    and written == name
+// Whether everything has retired, the names hold every register but p0, and the instruction that
+// the program really runs next needs another.
+spec fn Core.cannot_go_on(self) -> Bool {
+  @slots.is_empty()
+    and @renamer.names_hold_all()
+    and @program.get(state_after(@program, @stats.retired).address) is some(instruction)
+    and takes_a_register(instruction, @config.eliminates)
+}
+
+spec fn takes_a_register(instruction: Instruction, eliminates: Bool) -> Bool {
+  match instruction {
+    :branch(_, _, _, _) | :jump(_) => false
+    :move(_, _) | :zero(_) | :set(_, 0) => not eliminates
+    :compute(:xor | :sub, _, left, :register(right)) if left == right => not eliminates
+    else => true
+  }
+}
+
+// Whether a refusal names the right instruction, and a size that's larger than the core's.
+spec fn Core.is_explained_by(self, refusal: TooFewRegisters) -> Bool {
+  refusal.address == state_after(@program, @stats.retired).address
+    and @program.get(refusal.address) == refusal.instruction
+    and refusal.registers == @config.registers
+    and refusal.enough == written_names(@program).size + 2
+    and @config.registers < refusal.enough <= 10
 }
 
 // If the next instruction is to be eliminated now, this is its name and the register that it
