@@ -353,7 +353,6 @@ pub fn Core.run(edit self, cycles: Size) fails TooFewRegisters {
   claim if cycles > 0 and (old self).cannot_go_on() { fails and identical(self, old self) }
   claim if fails and cycles <= 1 { (old self).cannot_go_on() }
 
-  proof wait_is_short(self)
   for passed in 0..cycles {
     invariant if passed == 0 { identical(self, old self) } else { not (old self).cannot_go_on() }
     invariant @stats.retired >= old @stats.retired
@@ -603,6 +602,8 @@ fn Core.resolve(edit self, position: Size, is_taken: Bool, target: Address) {
     invariant @live() == younger
     invariant @is_next_to_finish(position) and @is_branch(position)
     invariant @goes(position, is_taken, target) and @slots[position].address == address
+
+    // Canceling touches no value, and never reaches the oldest instruction.
     invariant @cells == old @cells and keeps_oldest(old self, self)
 
     @cancel(younger)
@@ -625,7 +626,7 @@ fn Core.resolve(edit self, position: Size, is_taken: Bool, target: Address) {
       @slots.pop_back()
     }
 
-    prove @slots.items()[0] == slots[0]
+    prove @slots.items()[0] == slots[0]  // The branch stays, so the oldest instruction does.
     @recovery = :restored
     increment(edit @stats.restores)
     @note(id, address, :restored(wrong_count))
