@@ -42,7 +42,8 @@ wrong branch is found first.
 
 `report.events` has the same story as data: each event's cycle, instruction and action, the map
 after it, and the registers that it freed. `report.stats` has the totals, which `report.summary()`
-returns as text. `run` fails once a run has more than `max_events`, which is a million by default.
+returns as text. `run` fails once a run has more than `max_events`, which is a million by default,
+or if the core is too small for the program (see "Choosing a size").
 
 To go a cycle at a time, make a `renamer.Core(program, config)`:
 
@@ -56,7 +57,7 @@ To go a cycle at a time, make a `renamer.Core(program, config)`:
 
 The demo shows both kinds of recovery, explains a stall, and compares six cores on one loop. Build
 and run it with `stet build demo/main.stet -o tmp/demo && tmp/demo`. bench/main.stet times the core,
-which took about 75 to 130 ns an instruction, on cores from the smallest to the largest.
+which took about 75 to 130 ns an instruction, on cores of 10 to 65,536 registers.
 
 ## Explaining a stall
 Four views say why a run went as it did. Looking at one never changes the run.
@@ -162,7 +163,7 @@ Arithmetic wraps. Dividing by 0 gives -1, with the dividend as its remainder. An
 ## The core
 | Config | Default | Meaning |
 |-|-|-|
-| `registers` | 32 | Hidden registers, including p0, from 10 to 65,536 |
+| `registers` | 32 | Hidden registers, including p0, from 3 to 65,536 |
 | `checkpoints` | 4 | Copies of the map that branches can hold at once. It may be 0 |
 | `window` | 32 | Instructions that can be renamed and not yet retired |
 | `width` | 4 | Instructions renamed, retired or undone in a cycle, from 1 to 64 |
@@ -176,6 +177,47 @@ A register's count is the number of places that refer to it: the map, each check
 unretired instruction's inputs, result and displaced register. An eliminated instruction reads
 nothing, so it has no inputs. p0 has one more, so it's never free.
 
+## Choosing a size
+A core can have as few as 3 registers, counting p0. It's the same machine, with all eight names,
+but below 10 registers it can't run every program.
+
+**Count the names that the program writes, and add 2.** That many registers are always enough: p0,
+one for each of those names, and one for the next result. So 10 are enough for any program. This
+one writes two names, and on 4 registers it stalls for 16 of its 19 cycles:
+
+```text
+set r1, 9
+div r1, r1, 2
+add r2, r2, 1
+add r2, r2, 1
+add r2, r2, 1
+```
+
+Fewer may do. To find the least, follow the program one instruction at a time. Just before each new
+result, count the different registers other than p0 that the names hold, and add 2. The program
+fits if the core has the largest of those numbers.
+- A name keeps its register until it's overwritten, even if nothing reads it again. That includes
+  the name being written, so `add r1, r1, 1` needs a free register while r1 still has its own.
+- Names that share a register after a move count once, and a zeroed name is back on p0. So `zero` a
+  name that you've finished with to make room. Equal values that were computed apart count apart.
+- If `eliminates` is false, moves and zeroing are new results too, and make no room.
+- Only the path that the program really takes counts, since a wrong path just stalls until its
+  branch runs. `window`, `width` and `checkpoints` make no difference to what fits.
+
+A program that doesn't fit is refused when it gets to the result that has no register, once all
+before it have retired. `run`, and a Core's `step` and `run`, then fail with `TooFewRegisters`, which
+has the core's `registers`, the `address` and `instruction`, and a size that's `enough`. For
+`set r1, 1`, `set r2, 2` and `add r3, r1, r2`, which fit in 4, it reads:
+
+```text
+3 registers are too few: `add r3, r1, r2` at @2 needs one for its result, but p0 and the names hold them all. Ask for more: 5 are enough for this program
+```
+`run` returns no report then. A Core stays as its last cycle left it, so `holders_table()` shows who
+has the registers. It isn't done, and refuses each further cycle in the same way.
+
+A size outside 3 to 65,536 can't go in a Config at all. To check one that was typed in, use
+`renamer.RegisterCount.of(n)`, which returns none if it's out of range.
+
 ## What's proved
 These hold for the map, the window and the counts (renaming.stet and pool.stet), after any sequence
 of renaming, retiring and recovering:
@@ -185,7 +227,8 @@ of renaming, retiring and recovering:
 - A checkpoint brings back the map as it was at its branch, and each step of a walk brings back the
   map as it was before that instruction.
 - A branch gets a checkpoint just when one is available, and no more are in use than were given.
-- Renaming is refused only to a new result with no register free, and never if the window is empty.
+- Renaming is refused only to a new result with no register free. If the window is empty, that
+  happens only when p0 and the names hold them all, and never with 10 registers or more.
 
 These hold for the whole core (pipeline.stet), with any program and any Config:
 - What has retired is what the program would have done one instruction at a time, as meaning.stet
@@ -199,7 +242,12 @@ These hold for the whole core (pipeline.stet), with any program and any Config:
 - After a wrong branch, renaming goes on from the very map that the branch was renamed with, whether
   a checkpoint or a walk brought it back.
 - Every stall ends. Each cycle comes to an end, and `Core.run` with `window` + 15 cycles or more
-  always retires an instruction or leaves the core done.
+  always retires an instruction, leaves the core done or refuses the program.
+- `step` refuses just when the window is empty, p0 and the names hold every register, and the
+  instruction that the program really runs next needs one. It then changes nothing, and names that
+  instruction. `Core.run` refuses only in that state too.
+- A program is never refused with `TooFewRegisters` if the core has 2 more registers than the names
+  that it writes, or has 10. `enough` is that count of names plus 2.
 - A register's holders are exactly what refers to it, each in its right role, and as many as its
   count. `holders` refuses just the registers that the core lacks, and `held_registers` has each
   one that isn't free, once, with its value and count.
@@ -218,14 +266,16 @@ The proofs don't cover:
 - The order in which free registers are handed out, and when a branch gives up its checkpoint.
 - The order of holders and of held registers, and which address a stall is charged to.
 - The listing and the lives, which are worked out from the events.
+- The rule for the least size that a program fits in.
 
 For those, thousands of random programs are compared, cycle by cycle, with a plain model that never
 reuses a register. That compares every total and every field of every event, apart from the order
 of registers that one action frees together, and all four views. Each retired value is also compared
 with an interpreter that has no renaming. Those runs also test that a register's lives never
 overlap, that the open lives, the free registers and p0 are all the registers after every event, and
-that the listing has a row for each instruction retired or thrown away.
+that the listing has a row for each instruction retired or thrown away. Half of them are on cores of
+3 to 9 registers, which have to refuse just the programs that the rule for the least size rules out.
 
 What the assembler makes of a text, the timeline, the summary, the views' tables and their speed,
-when `run` fails for `max_events`, and a long run's memory have tests of their own. Config's ranges
-are checked when one is made.
+a refusal's words, when `run` fails for `max_events`, and a long run's memory have tests of their
+own. Config's ranges are checked when one is made.
