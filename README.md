@@ -273,8 +273,9 @@ reuses a register. That compares every total and every field of every event, apa
 of registers that one action frees together, and all four views. Each retired value is also compared
 with an interpreter that has no renaming. Those runs also test that a register's lives never
 overlap, that the open lives, the free registers and p0 are all the registers after every event, and
-that the listing has a row for each instruction retired or thrown away. Half of them are on cores of
-3 to 9 registers, which have to refuse just the programs that the rule for the least size rules out.
+that the listing has a row for each instruction retired or thrown away. Another 3,000 run the same
+way on cores of 3 to 9 registers, which have to refuse just those that need more by the rule for the
+least size.
 
 What the assembler makes of a text, the timeline, the summary, the views' tables and their speed,
 a refusal's words, when `run` fails for `max_events`, and a long run's memory have tests of their
