@@ -215,47 +215,51 @@ has the core's `registers`, the `address` and `instruction`, and a size that's `
 `run` returns no report then. A Core stays as its last cycle left it, so `holders_table()` shows who
 has the registers. It isn't done, and refuses each further cycle in the same way.
 
-A size outside 3 to 65,536 can't go in a Config at all. To check one that was typed in, use
+Putting a size outside 3 to 65,536 in a Config panics. To check one that was typed in, use
 `renamer.RegisterCount.of(n)`, which returns none if it's out of range.
 
 ## What's proved
 These hold for the map, the window and the counts (renaming.stet and pool.stet), after any sequence
 of renaming, retiring and recovering:
-- Every hidden register's count is exact, and it's on the free list, once, just when its count is 0.
+- Every hidden register's count is exact. A register is free just when its count is 0, and is never
+  on the free list twice.
 - A new result never gets a register that a name, an unretired instruction or a checkpoint needs.
 - A copy shares its source's register, and writing one name leaves every other name's register alone.
 - A checkpoint brings back the map as it was at its branch, and each step of a walk brings back the
   map as it was before that instruction.
-- A branch gets a checkpoint just when one is available, and no more are in use than were given.
-- Renaming is refused only to a new result with no register free. If the window is empty, that
-  happens only when p0 and the names hold them all, and never with 10 registers or more.
+- A branch that asks for a checkpoint gets one if any is left, and no more are in use than were given.
+- A new result that asks for a register gets one if any is free. With the window empty, none is free
+  only if p0 and the names hold them all, which can't happen with 10 registers or more.
+
+That the core asks for a checkpoint or a register whenever it should is only tested.
 
 These hold for the whole core (pipeline.stet), with any program and any Config:
 - What has retired is what the program would have done one instruction at a time, as meaning.stet
-  defines that. If `run` returns, the program ended after just `stats.retired` instructions, and
-  the report has the right value for each name. So does a `Core` that's done.
-- Unless `eliminates` is false, a move or a zeroing waits only for a place in the window. It shares
-  its source's register, or p0, and is finished as soon as it's renamed.
+  defines that. A report, or a `Core` that's done, has the right value for each name, and
+  `stats.retired` is the number of instructions that the program ran.
+- Unless `eliminates` is false, a move or a zeroing needs only a place in the window once its turn
+  comes, though a stall ahead of it still holds it up. It shares its source's register, or p0, and
+  is finished as soon as it's renamed.
 - Overwriting one name never changes another's value, even if they shared a register.
 - A register keeps its value for as long as a name, an unretired instruction or a checkpoint needs
   it, and no instruction reads a register before its value is there.
 - After a wrong branch, renaming goes on from the very map that the branch was renamed with, whether
   a checkpoint or a walk brought it back.
-- Every stall ends. Each cycle comes to an end, and `Core.run` with `window` + 15 cycles or more
-  always retires an instruction, leaves the core done or refuses the program.
-- `step` refuses just when the window is empty, p0 and the names hold every register, and the
-  instruction that the program really runs next needs one. It then changes nothing, and names that
-  instruction. `Core.run` refuses only in that state too.
-- A program is never refused with `TooFewRegisters` if the core has 2 more registers than the names
-  that it writes, or has 10. `enough` is that count of names plus 2.
+- Every stall ends. Given `window` + 15 cycles or more, `Core.run` always retires an instruction,
+  leaves the core done or refuses the program. No cycle runs forever.
+- `step` refuses a program just when the core can't go on: the window is empty, p0 and the names
+  hold every register, and the next instruction needs one. The refusal names that instruction, and
+  changes nothing. `Core.run` refuses only in that state too.
+- A program always fits if the core has 2 more registers than the names that it writes, so any
+  program fits in 10. A refusal's `enough` is that count of names plus 2.
 - A register's holders are exactly what refers to it, each in its right role, and as many as its
-  count. `holders` refuses just the registers that the core lacks, and `held_registers` has each
-  one that isn't free, once, with its value and count.
+  count. `holders` refuses just the registers that the core lacks. `held_registers` lists each
+  register that isn't free once, with its value and count.
 - A core's charges and a report's add up to the two stall totals. The largest sum comes first, and
   ties go to the lower address.
 - `assemble`, `run`, making a `Core`, and its `step`, `run`, `value_of`, `holders`, `held_registers`
   and `charges` never panic, unless the memory runs out or a count outgrows its type, which would
-  take decades of running.
+  take decades of running. But making a Config with a setting that's out of range does panic.
 
 The six operations and the four comparisons are proved to give the answers that are described above.
 
@@ -263,7 +267,9 @@ The six operations and the four comparisons are proved to give the answers that 
 The proofs don't cover:
 - The events and the totals, other than `stats.retired`.
 - The timing, other than the limit on a stall: latencies, width, guesses and how long recovery takes.
-- The order in which free registers are handed out, and when a branch gives up its checkpoint.
+- That the core stalls only when it has to, and that `step` runs just one cycle.
+- When a branch takes a checkpoint, uses it and gives it up.
+- The order in which free registers are handed out.
 - The order of holders and of held registers, and which address a stall is charged to.
 - The listing and the lives, which are worked out from the events.
 - The rule for the least size that a program fits in.
@@ -279,4 +285,4 @@ least size.
 
 What the assembler makes of a text, the timeline, the summary, the views' tables and their speed,
 a refusal's words, when `run` fails for `max_events`, and a long run's memory have tests of their
-own. Config's ranges are checked when one is made.
+own.
