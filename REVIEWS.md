@@ -27,3 +27,40 @@ Each of these is deliberate or already known, but could catch a user out.
 3. **A comment can swallow instructions without a warning.** `"# c\rset r1, 1\rset r2, 2"`, whose
    lines end in a lone CR, is an empty program, and runs to all zeros. You've settled that a lone CR
    doesn't end a line. Should the assembler refuse one inside a comment?
+
+## 2027-01-09, of 4ff4709: no bug found
+
+### What was tried
+This looked where the review above didn't, from a separate project and scratch copies.
+- **The version before small cores (04f191f).** 20,000 random programs on 10 to 21 registers gave
+  the same timeline, summary, listing, lives, charges and values in both, or the same failure. The
+  benchmark's times differed only by noise, and the demo runs as README.md says.
+- **Mixing the ways to run.** The same programs ran on 3 to 14 registers, by `step` and `Core.run`
+  in turn, while copies of the Core ran ahead and were looked at. Events, totals, counts, holders,
+  charges and about 2,300 refusals matched those of a core that only stepped.
+- **Known answers.** The primes below 1,000 and a Fibonacci number that wraps ran on 1,560 Configs,
+  with registers around 256, 32,768 and 65,536, and up to 2^56 checkpoints and window. Each run gave
+  the right answer, or was refused on a core below `enough`. No Config took over 32 ms.
+- **Other targets.** The project's tests pass as JavaScript (108) and as Wasm (106, since two count
+  memory).
+- **Memory and size.** Loops were built to throw away wrong paths that are due far in the future.
+  With a window of 65,536, one stayed under 55 MB for 500 million cycles. A run that retired 400,500
+  instructions with no limit on its window, and used p65535, took 1.2 s with three of its tables.
+- **Other input.** Programs built as data, with targets at 2^56, ran and assembled back to
+  themselves. Habits from other assemblers (`#5`, `//`, `;`, `1_000`, no commas), rows pasted from
+  the views and a program pasted twice were all refused with a line number.
+
+### For the owner to decide
+The three above still stand. Neither of these breaks a stated rule, but each could catch a user out.
+1. **A Report that's made by hand can panic, or leave rows out.** A stepped or refused Core has no
+   timeline, listing or lives, and `Report`'s fields are public, so a student may fill one with the
+   events from `step`. Take README.md's stalling program, on 10 registers. With the events of cycles
+   1 to 5, the timeline is right, but the listing has 1 row for the 9 instructions renamed, and no
+   warning. With the events that follow `core.run(5)`, `listing()` panics with "The index is out of
+   range", and `lives()` with "a register that's in use has been taken". Should part of a run have a
+   report, or should README.md say that only `run` may make one?
+2. **A limit that's out of range stops the caller's program, as a size does.** `core.run(n)` panics
+   with "not a valid Size" if n turns out to be -1, or `Int.max_value()`, an easy way to ask for no
+   limit. So does `run` with either number as `max_events`. A `window` of 0 or of `Int.max_value()`
+   panics too. README.md gives no range for any of the three, and warns only about a Config.
+   `Size.largest()` works for all of them. Should it say so?
