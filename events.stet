@@ -37,3 +37,8 @@ pub data Event {
   freed: List<Hidden>,
   free_count: Size,
 }
+
+// The number of instructions that entered the window in these events.
+pub spec fn renamed_in(events: [Event]) -> Int {
+  events.count(event => event.action is :renamed(_) | :eliminated(_))
+}

@@ -1,7 +1,7 @@
 // Lists each instruction that a run renamed, with its hidden registers and what became of it.
 
 import unicode
-import ./events { Action, Event }
+import ./events { Action, Event, renamed_in }
 import ./isa { Address, Instruction, Operand }
 import ./pool { Hidden }
 import ./renaming { Entry }
@@ -29,6 +29,8 @@ type Progress { renaming: read Event, finished_at: Size? }
 
 // Returns a row for each instruction that left the window in these events, by number.
 pub fn rows_of(program: [Instruction], events: [Event]) -> List<Row> {
+  claim result.size == renamed_in(events)
+
   var rows = List<Row>(), progress = List<Progress>(), window = Window()
   for event in events {
     if event.action is :renamed(_) | :eliminated(_) {

@@ -155,6 +155,7 @@ fn expect_same_holders(core: Core, model: Model, numbering: Numbering, asked: In
 
 fn expect_same_listing(report: Report, model: Model, numbering: Numbering) {
   rows = report.listing()
+  expect rows.map(row => row.id) == List.filled_by(report.stats.renamed, id => id)
   expect rows == model.rows
     .sorted_by(row => row.id)
     .map(row => Row { ..row, entry: numbering.entry(row.entry) })
