@@ -23,8 +23,8 @@
 10. A register's holders are exactly what refers to it, and as many as its count.
 11. Two lives of one register never overlap. After every event, the open lives, the free registers
     and p0 make up all the registers.
-12. The charges add up to the two stall totals, and the listing's rows to the instructions retired
-    and thrown away.
+12. The charges add up to the two stall totals. A listing has one row for each instruction renamed
+    so far, so a whole run's rows add up to the instructions retired and thrown away.
 13. Looking at a view never changes a run.
 14. A core refuses a program just when the next instruction on its real path needs a register, and
     p0 and the names hold them all with nothing left to retire. It says why, and what size would

@@ -125,7 +125,8 @@ and left. #2 and #3 finish early and leave in cycle 15, and #9 isn't renamed unt
 ...
 ```
 An eliminated instruction reads `shares p1`. One on a wrong path is `dropped` by a checkpoint or
-`undone` by a walk. A row's `as_renamed()` returns that column's text.
+`undone` by a walk. A row's `as_renamed()` returns that column's text, and its `departure` has the
+`cycle` when it left and its `exit`, or is none if it's still in the window.
 
 **The lives** follow each register from a new result taking it until it's freed, with the eliminated
 moves that shared it. The stall ends when #3 retires and frees p3, which #9 takes in the same cycle.

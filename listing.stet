@@ -10,6 +10,8 @@ import ./window { Window }
 // How an instruction left the window. It's dropped by a checkpoint, or undone by a walk.
 pub type Exit = retired | dropped | undone
 
+pub data Departure { cycle: Size, exit: Exit }
+
 pub data Row {
   id: Size,
   address: Address,
@@ -17,34 +19,37 @@ pub data Row {
   // The hidden registers that it was given.
   entry: Entry,
   is_eliminated: Bool,
-  // These three are cycles.
+  // These two are cycles.
   renamed_at: Size,
-  finished_at: Size?,
-  left_at: Size,
-  exit: Exit,
+  finished_at: Size? = none,
+  // This is none while it's still in the window, even if a walk is going to undo it.
+  departure: Departure? = none,
 }
 
-// What's known of an instruction before it leaves the window.
-type Progress { renaming: read Event, finished_at: Size? }
-
-// Returns a row for each instruction that left the window in these events, by number.
+// Takes a run's events from its start, and returns a row for each instruction renamed, by number.
 pub fn rows_of(program: [Instruction], events: [Event]) -> List<Row> {
   claim result.size == renamed_in(events)
 
-  var rows = List<Row>(), progress = List<Progress>(), window = Window()
+  var rows = List<Row>(), window = Window()
   for event in events {
-    if event.action is :renamed(_) | :eliminated(_) {
-      progress.push(Progress { renaming: event, finished_at: none })
+    instruction = program[event.address]
+    if event.action is :renamed(entry) | :eliminated(entry) {
+      rows.push(Row {
+        id: event.id,
+        address: event.address,
+        instruction,
+        entry,
+        is_eliminated: event.action is :eliminated(_),
+        renamed_at: event.cycle,
+      })
     }
 
-    if is_finish(event.action, program[event.address]) {
-      progress[event.id].finished_at = event.cycle
+    if is_finish(event.action, instruction) { rows[event.id].finished_at = event.cycle }
+    for id in window.follow(event) {
+      rows[id].departure = Departure { cycle: event.cycle, exit: exit_of(event.action) }
     }
-
-    for id in window.follow(event) { rows.push(row_of(program, progress[id], event)) }
   }
 
-  rows.sort_by_int(row => row.id)
   rows
 }
 
@@ -56,24 +61,12 @@ fn is_finish(action: Action, instruction: Instruction) -> Bool {
   }
 }
 
-fn row_of(program: [Instruction], progress: Progress, leaving: Event) -> Row {
-  Event { id, address, action, cycle, .. } = progress.renaming
-  :renamed(entry) | :eliminated(entry) = action else panic("a row begins with a renaming")
-  Row {
-    id,
-    address,
-    instruction: program[address],
-    entry,
-    is_eliminated: action is :eliminated(_),
-    renamed_at: cycle,
-    finished_at: progress.finished_at,
-    left_at: leaving.cycle,
-    exit: match leaving.action {
-      :retired(_) => :retired
-      :restored(_) => :dropped
-      :undone => :undone
-      else => panic("nothing else takes an instruction out of the window")
-    },
+fn exit_of(action: Action) -> Exit {
+  match action {
+    :retired(_) => :retired
+    :restored(_) => :dropped
+    :undone => :undone
+    else => panic("nothing else takes an instruction out of the window")
   }
 }
 
@@ -111,15 +104,16 @@ pub fn format_listing(listing: [Row]) -> Text {
   ]
 
   for row in listing {
+    unfinished = if row.departure is none { "not yet" } else { "never" }
     rows.push([
       "{row.id}",
       "@{row.address}",
       "{row.instruction}",
       row.as_renamed(),
       "{row.renamed_at}",
-      row.finished_at.map(cycle => "{cycle}") else "never",
-      "{row.left_at}",
-      row.exit.name,
+      row.finished_at.map(cycle => "{cycle}") else unfinished,
+      row.departure.map(departure => "{departure.cycle}") else "",
+      row.departure?.exit.name else "still in the window",
     ])
   }
 

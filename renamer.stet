@@ -53,6 +53,7 @@ pub type Hold = holders.Hold
 pub type Role = renaming.Role
 pub type NoSuchRegister = holders.NoSuchRegister
 pub type Row = listing.Row
+pub type Departure = listing.Departure
 pub type Exit = listing.Exit
 pub type Life = lives.Life
 pub type Computed = lives.Computed

@@ -156,11 +156,9 @@ fn expect_same_holders(core: Core, model: Model, numbering: Numbering, asked: In
 fn expect_same_listing(report: Report, model: Model, numbering: Numbering) {
   rows = report.listing()
   expect rows.map(row => row.id) == List.filled_by(report.stats.renamed, id => id)
-  expect rows == model.rows
-    .sorted_by(row => row.id)
-    .map(row => Row { ..row, entry: numbering.entry(row.entry) })
+  expect rows == model.rows().map(row => Row { ..row, entry: numbering.entry(row.entry) })
 
-  expect rows.count(row => row.exit == :retired) == report.stats.retired
+  expect rows.count(row => row.departure?.exit == :retired) == report.stats.retired
   if model.is_done() {
     expect rows.size == report.stats.retired + report.stats.discarded
   }

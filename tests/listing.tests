@@ -2,8 +2,16 @@ import renamer { Config, Exit, Row }
 import ./cases { collatz, copy_then_add, euclid, report_of, wrong_branch }
 
 // Returns each row as renamed, the cycles when it was renamed, finished and left, and how it left.
-fn stories(rows: [Row]) -> List<(Text, Int, Size?, Int, Exit)> {
-  rows.map(row => (row.as_renamed(), row.renamed_at, row.finished_at, row.left_at, row.exit))
+fn stories(rows: [Row]) -> List<(Text, Int, Size?, Size?, Exit?)> {
+  rows.map(
+    row => (
+      row.as_renamed(),
+      row.renamed_at,
+      row.finished_at,
+      row.departure?.cycle,
+      row.departure?.exit,
+    )
+  )
 }
 
 test "a row has its hidden registers, and an eliminated move shares one" {
@@ -49,7 +57,7 @@ test "if a checkpoint cuts a walk short, the rest is dropped" {
     + "end:"
 
   rows = report_of(source, Config { checkpoints: 1, width: 1 }).listing()
-  expect rows[4..].map(row => (row.left_at, row.exit))
+  expect rows[4..].map(row => (row.departure?.cycle, row.departure?.exit))
     == [(16, :dropped), (16, :dropped), (16, :dropped), (15, :undone), (14, :undone)]
 }
 
@@ -74,7 +82,7 @@ test "a jump finishes as it's renamed" {
 
 test "a loop has a row for each time that an instruction was renamed" {
   rows = report_of(euclid, Config { registers: 12, checkpoints: 2 }).listing()
-  expect rows.size == 27 and rows.count(row => row.exit == :dropped) == 4
+  expect rows.size == 27 and rows.count(row => row.departure?.exit == :dropped) == 4
   expect rows[6].as_renamed() == "mul p5, p3, p3"
   expect report_of(collatz, Config { registers: 12 }).listing().size == 5358
 }

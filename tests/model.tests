@@ -2,8 +2,8 @@
 // never reuses a register: each result gets a new tag, and it searches for whatever it needs.
 
 import renamer {
-  Action, Cause, Charge, Computed, Config, Entry, Event, Exit, Freed, Hidden, Hold, Holder,
-  Instruction, Life, Name, Operand, RegisterMap, Remap, Role, Row, Stats,
+  Action, Cause, Charge, Computed, Config, Departure, Entry, Event, Exit, Freed, Hidden, Hold,
+  Holder, Instruction, Life, Name, Operand, RegisterMap, Remap, Role, Row, Stats,
 }
 
 // An index into Model.values. Tag 0 is the zero register. The model's events have tags where the
@@ -41,7 +41,7 @@ pub type Model {
   // For each stalled cycle, the address of the oldest instruction and the kind of stall.
   stalls: List<(Int, Action)> = [],
   // A row for each instruction that has left the window, in the order that they left.
-  pub rows: List<Row> = [],
+  departed: List<Row> = [],
   // Each tag but 0 is one life, so tag 1's comes first.
   pub lives: List<Life> = [],
   // The address of a result that found no register, and no instruction to wait for.
@@ -139,9 +139,17 @@ fn cause_of(action: Action) -> Cause {
 }
 
 fn Model.remove(edit self, position: Int, exit: Exit) {
-  InFlight { id, address, entry, is_eliminated, renamed_at, finished_at, .. } =
-    @window.remove(position)
-  @rows.push(Row {
+  held = @window.remove(position)
+  @departed.push(@row_of(held, Departure { cycle: @stats.cycles, exit }))
+}
+
+pub fn Model.rows(self) -> List<Row> {
+  (@departed + @window.map(held => @row_of(held, none))).sorted_by(row => row.id)
+}
+
+fn Model.row_of(self, held: InFlight, departure: Departure?) -> Row {
+  InFlight { id, address, entry, is_eliminated, renamed_at, finished_at, .. } = held
+  Row {
     id,
     address,
     instruction: @program[address],
@@ -149,9 +157,8 @@ fn Model.remove(edit self, position: Int, exit: Exit) {
     is_eliminated,
     renamed_at,
     finished_at,
-    left_at: @stats.cycles,
-    exit,
-  })
+    departure,
+  }
 }
 
 fn Model.run_cycle(edit self) {

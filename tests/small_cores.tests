@@ -1,11 +1,11 @@
 // Exercises that are small enough to work by hand.
 
-import renamer { Cause, Charge, Config, Exit, Freed, NoSuchRegister, Report, Row }
+import renamer { Cause, Charge, Config, Departure, Exit, Freed, NoSuchRegister, Report, Row }
 import ./cases { core_after, report_of }
 
 // Returns a row as renamed, and the cycles when it was renamed, finished and left.
-fn story(row: Row) -> (Text, Int, Size?, Int) {
-  (row.as_renamed(), row.renamed_at, row.finished_at, row.left_at)
+fn story(row: Row) -> (Text, Int, Size?, Size?) {
+  (row.as_renamed(), row.renamed_at, row.finished_at, row.departure?.cycle)
 }
 
 // Returns each charge's address, its cycles for a register and its cycles for the window.
@@ -69,7 +69,7 @@ fn recovered(config: Config, exit: Exit, cause: Cause, freed_by: Size) -> Report
 
   report = report_of(wrong_path_takes_the_last, config)
   row = report.listing()[3]
-  expect row.as_renamed() == "add p3, p2, 1" and row.exit == exit and row.left_at == 6
+  expect row.as_renamed() == "add p3, p2, 1" and row.departure == Departure { cycle: 6, exit }
 
   life = report.lives()[2]
   expect life.register == 3 and life.freed == Freed { cycle: 6, id: freed_by, cause }
