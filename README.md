@@ -142,6 +142,41 @@ p3         9  add r3, r3, 1     15      8     16              3  #10 retiring   
 Each view of a report with a million events, or of a full core with 65,536 registers and as large a
 window, took under a second.
 
+## Reporting on part of a run
+`renamer.report_so_far(core)` returns a report of all the cycles that a Core has run, however few.
+That's how to get a timeline, a listing or lives for a program that's stepped, refused or endless.
+
+```stet
+program = renamer.assemble("loop: add r1, r1, 1\njump loop")
+var core = renamer.Core(program, Config { width: 2 })
+core.run(4)
+report = renamer.report_so_far(core)
+Console.print(report.listing_table())
+Console.print("r1 is {report.value_of(:r1)}")
+```
+```text
+#  at  as written     as renamed     renamed  finished  left  how
+0  @0  add r1, r1, 1  add p1, p0, 1        1         2     3  retired
+1  @1  jump @0        jump @0              1         1     3  retired
+2  @0  add r1, r1, 1  add p2, p1, 1        2         3     4  retired
+3  @1  jump @0        jump @0              2         2     4  retired
+4  @0  add r1, r1, 1  add p3, p2, 1        3         4        still in the window
+5  @1  jump @0        jump @0              3         3        still in the window
+6  @0  add r1, r1, 1  add p4, p3, 1        4   not yet        still in the window
+7  @1  jump @0        jump @0              4         4        still in the window
+
+r1 is 2
+```
+- The totals and the charges are those so far. An instruction counts as thrown away once its branch
+  is found wrong.
+- Each name has the value that the retired instructions left. `core.value_of` reads the map instead,
+  which may be further on, or on a wrong path.
+- An instruction is `still in the window` until it leaves, even if a walk is going to undo it. If it
+  hasn't finished, it reads `not yet`. `never` is for one that left unfinished.
+
+A Core keeps no events, so each call runs its cycles again on a new one, and leaves yours as it was.
+Like `run`, it takes a `max_events`, and fails with `TooLong` if there are more.
+
 ## The instructions
 The names are r0 to r7. Each holds a signed 64-bit number, and starts at 0. A line may begin with
 `label:` and end with `# a comment`. Only LF or CR LF ends a line, so a comment runs on past a lone
@@ -214,7 +249,8 @@ has the core's `registers`, the `address` and `instruction`, and a size that's `
 3 registers are too few: `add r3, r1, r2` at @2 needs one for its result, but p0 and the names hold them all. Ask for more: 5 are enough for this program
 ```
 `run` returns no report then. A Core stays as its last cycle left it, so `holders_table()` shows who
-has the registers. It isn't done, and refuses each further cycle in the same way.
+has the registers, and `renamer.report_so_far(core)` how it got there. It isn't done, and refuses
+each further cycle in the same way.
 
 Putting a size outside 3 to 65,536 in a Config panics. To check one that was typed in, use
 `renamer.RegisterCount.of(n)`, which returns none if it's out of range.

@@ -240,6 +240,15 @@ pub fn Core.value_of(self, name: Name) -> Int? {
   @cells[@renamer.register_of(name)].value
 }
 
+// Returns the value that the retired instructions left in a name.
+internal fn Core.retired_value_of(self, name: Name) -> Int {
+  claim never panics
+  claim result == state_after(@program, @stats.retired).value_of(name)
+
+  proof retired_values_are_right(self, name)
+  @cells[@renamer.retired_register_of(name)].value else panic("a result retires with its value")
+}
+
 // Returns a holder for each reference to a register. This searches the whole window, so to look at
 // many registers, use held_registers.
 pub fn Core.holders(self, register: Int) -> List<Holder> fails NoSuchRegister {

@@ -38,6 +38,7 @@ pub type Core = pipeline.Core
 pub type TooFewRegisters = sizing.TooFewRegisters
 
 pub type Report = report.Report
+pub type TooLong = report.TooLong
 pub type Stats = pipeline.Stats
 pub type Event = events.Event
 pub type Action = events.Action
@@ -61,13 +62,7 @@ pub type Freed = lives.Freed
 pub type Cause = lives.Cause
 pub type Charge = charges.Charge
 
-pub data TooLong { max_events: Size }
-
-pub TooLong is Shown {
-  fn text(self) -> Text {
-    "the run has more events than max_events, which is {@max_events}"
-  }
-}
+const default_max_events = 1_000_000
 
 // Reads a program from assembly text, which README.md describes.
 pub fn assemble(source: Str) -> List<Instruction> fails AssemblyError {
@@ -81,7 +76,7 @@ pub fn assemble(source: Str) -> List<Instruction> fails AssemblyError {
 pub fn run(
   program: [Instruction],
   config: Config = Config {},
-  max_events: Size = 1_000_000,
+  max_events: Size = default_max_events,
 ) -> Report fails TooLong | TooFewRegisters {
   claim never panics except [counter_is_full]
 
@@ -102,12 +97,14 @@ pub fn run(
     config.registers < refusal.enough <= 10 and refusal.enough == written_names(program).size + 2
   }
 
-  var core = Core(program, config), log = List<Event>()
-  while not core.is_done() {
-    log.append(core.step())
-    if log.size > max_events { fail TooLong { max_events } }
-  }
+  report.record(program, config, max_events)
+}
 
-  values = Name.all.map(name => core.value_of(name) else panic("every result has retired"))
-  Report { program, events: log, stats: core.stats, values, charges: core.charges() }
+// Returns all that has happened in a core's cycles so far, whether or not it's done or was refused.
+// A core keeps no events, so this runs those cycles again on a new one.
+pub fn report_so_far(core: Core, max_events: Size = default_max_events) -> Report fails TooLong {
+  last_cycle = core.stats.cycles
+  report.record(core.program, core.config, max_events, last_cycle) catch TooFewRegisters(_) {
+    panic("a core with the same program and Config has run these cycles")
+  }
 }

@@ -97,6 +97,19 @@ pub fn Renamer.new(registers: RegisterCount, checkpoint_limit: Size) -> Renamer 
 
 pub fn Renamer.register_of(self, name: Name) -> Hidden { @map[Int(name)] }
 
+// Returns the register that a name had before the window's oldest instruction.
+pub fn Renamer.retired_register_of(self, name: Name) -> Hidden {
+  claim result == @maps[0][Int(name)]
+
+  for position in 0..@window.size {
+    invariant @maps[position][Int(name)] == @maps[0][Int(name)]
+
+    if @window[position].history is :remap(remap) and remap.name == name { return remap.from }
+  }
+
+  @register_of(name)
+}
+
 // Adds an instruction to the window. If it needs a fresh register and none is free, this changes
 // nothing and returns none.
 pub fn Renamer.rename(edit self, request: Request) -> Entry? {

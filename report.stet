@@ -1,4 +1,4 @@
-// A whole run, and how it's shown as a table.
+// A run from its first cycle, whole or in part, and how it's shown as a table.
 
 import unicode
 import ./charges { Charge, format_charges }
@@ -6,18 +6,44 @@ import ./events { Action, Event }
 import ./isa { Instruction, Name, name_count }
 import ./listing { Row, format_listing, rows_of }
 import ./lives { Life, format_lives, lives_of }
-import ./pipeline { Stats }
+import ./pipeline { Config, Core, Stats }
 import ./pool { zero_register }
 import ./renaming { Entry, RegisterMap }
+import ./sizing { TooFewRegisters }
 
 pub data Report {
   program: List<Instruction>,
   events: List<Event>,
   stats: Stats,
-  // What each name held at the end, indexed by Int(name).
+  // What the retired instructions left in each name, indexed by Int(name).
   values: List<Int>,
   // What the stalls were charged to, as Core.charges returns it.
   charges: List<Charge> = [],
+}
+
+pub data TooLong { max_events: Size }
+
+pub TooLong is Shown {
+  fn text(self) -> Text {
+    "the run has more events than max_events, which is {@max_events}"
+  }
+}
+
+// Runs a program on a new core until it ends, or until last_cycle if that comes first.
+pub fn record(
+  program: [Instruction],
+  config: Config,
+  max_events: Size,
+  last_cycle: Size? = none,
+) -> Report fails TooLong | TooFewRegisters {
+  var core = Core(program, config), log = List<Event>()
+  while not core.is_done() and core.stats.cycles != last_cycle {
+    log.append(core.step())
+    if log.size > max_events { fail TooLong { max_events } }
+  }
+
+  values = Name.all.map(name => core.retired_value_of(name))
+  Report { program, events: log, stats: core.stats, values, charges: core.charges() }
 }
 
 pub fn Report.value_of(self, name: Name) -> Int { @values[Int(name)] }

@@ -63,7 +63,9 @@ fn compare(program: [Instruction], config: Config, cycles: Size) -> Stats {
   expect core.charges() == model.charges() and quiet.charges() == model.charges()
 
   // Many of these programs never end, so this reports on the run so far.
-  report = Report { program, events: log, stats: core.stats, values: [] }
+  report = renamer.report_so_far(quiet)
+  expect report.program == program and report.events == log and report.values == interpreter.values
+  expect report.stats == model.stats and report.charges == model.charges()
   expect_same_listing(report, model, numbering)
   expect report.lives()
     == model.lives.map(life => Life { ..life, register: numbering.registers[life.register] })
