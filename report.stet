@@ -6,6 +6,7 @@ import ./events { Action, Event }
 import ./isa { Instruction, Name, name_count }
 import ./listing { Row, format_listing, rows_of }
 import ./lives { Life, format_lives, lives_of }
+import ./meaning { state_after }
 import ./pipeline { Config, Core, Stats }
 import ./pool { zero_register }
 import ./renaming { Entry, RegisterMap }
@@ -46,10 +47,19 @@ pub fn record(
   Report { program, events: log, stats: core.stats, values, charges: core.charges() }
 }
 
-pub fn Report.value_of(self, name: Name) -> Int { @values[Int(name)] }
+pub fn Report.value_of(self, name: Name) -> Int {
+  claim never panics
+  claim result == state_after(@program, @stats.retired).value_of(name)
+
+  @values[Int(name)]
+}
 
 // Returns a row for each instruction that was renamed, even on a wrong path, by number.
-pub fn Report.listing(self) -> List<Row> { rows_of(@program, @events) }
+pub fn Report.listing(self) -> List<Row> {
+  claim result.size == @stats.renamed
+
+  rows_of(@program, @events)
+}
 
 pub fn Report.listing_table(self) -> Text { format_listing(@listing()) }
 
