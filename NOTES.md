@@ -29,6 +29,8 @@
 14. A core refuses a program just when the next instruction on its real path needs a register, and
     p0 and the names hold them all with nothing left to retire. It says why, and what size would
     do. That never happens with 10 registers or more.
+15. Any report that a caller can get is of the first cycles of one run of its program. It tells the
+    truth about them, and none of its views panics.
 
 ## Other rules that a user would notice
 - Free registers are handed out in the order that they were freed.

@@ -174,6 +174,10 @@ r1 is 2
 - An instruction is `still in the window` until it leaves, even if a walk is going to undo it. If it
   hasn't finished, it reads `not yet`. `never` is for one that left unfinished.
 
+Only `run` and `report_so_far` make a Report, and its fields can be read but not changed. So it's
+always one run of its own program, from cycle 1 and with nothing left out. To look at later cycles
+alone, filter its events or its rows.
+
 A Core keeps no events, so each call runs its cycles again on a new one, and leaves yours as it was.
 Like `run`, it takes a `max_events`, and fails with `TooLong` if there are more.
 
@@ -272,8 +276,10 @@ That the core asks for a checkpoint or a register whenever it should is only tes
 
 These hold for the whole core (pipeline.stet), with any program and any Config:
 - What has retired is what the program would have done one instruction at a time, as meaning.stet
-  defines that. A report, or a `Core` that's done, has the right value for each name, and
+  defines that. A report from `run`, or a `Core` that's done, has the right value for each name, and
   `stats.retired` is the number of instructions that the program ran.
+- In any report, even of part of a run, each name has the value that the program's first
+  `stats.retired` instructions leave in it, and the listing has as many rows as `stats.renamed`.
 - Unless `eliminates` is false, a move or a zeroing needs only a place in the window once its turn
   comes, though a stall ahead of it still holds it up. It shares its source's register, or p0, and
   is finished as soon as it's renamed.
@@ -302,13 +308,15 @@ The six operations and the four comparisons are proved to give the answers that 
 
 ## What's only tested
 The proofs don't cover:
-- The events and the totals, other than `stats.retired`.
+- The events and the totals, other than `stats.retired` and the number of renamings.
 - The timing, other than the limit on a stall: latencies, width, guesses and how long recovery takes.
 - That the core stalls only when it has to, and that `step` runs just one cycle.
 - When a branch takes a checkpoint, uses it and gives it up.
 - The order in which free registers are handed out.
 - The order of holders and of held registers, and which address a stall is charged to.
-- The listing and the lives, which are worked out from the events.
+- What the listing's rows say, and the lives, which are worked out from the events.
+- That `report_so_far` has just the cycles that its Core has run, and that neither it nor a report's
+  views panic.
 - The rule for the least size that a program fits in.
 
 For those, thousands of random programs are compared, cycle by cycle, with a plain model that never
@@ -316,9 +324,9 @@ reuses a register. That compares every total and every field of every event, apa
 of registers that one action frees together, and all four views. Each retired value is also compared
 with an interpreter that has no renaming. Those runs also test that a register's lives never
 overlap, that the open lives, the free registers and p0 are all the registers after every event, and
-that the listing has a row for each instruction retired or thrown away. Another 3,000 run the same
-way on cores of 3 to 9 registers, which have to refuse just those that need more by the rule for the
-least size.
+that the listing has a row for each instruction renamed. Another 3,000 run the same way on cores of
+3 to 9 registers, which have to refuse just those that need more by the rule for the least size. And
+500 more are stopped at each of their first 20 cycles, even in a walk, and shown in every table.
 
 What the assembler makes of a text, the timeline, the summary, the views' tables and their speed,
 a refusal's words, when `run` fails for `max_events`, and a long run's memory have tests of their

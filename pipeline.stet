@@ -8,7 +8,7 @@ import ./charges {
   Charge, adds_up_to, blank_ledger, format_charges, is_ledger_for, is_ranked, ranked,
 }
 import ./counter { counter_is_full, increment, plus }
-import ./events { Action, Event }
+import ./events { Action, Event, renamed_in }
 import ./holders {
   HeldRegister, Hold, Holder, NoSuchRegister, format_holders, group_by_register, map_holds,
 }
@@ -159,6 +159,11 @@ pub type Core {
     rename_next,
     rename_one,
   ] { @next_map() == (old self).next_map() }
+
+  // While step is recording, each instruction that's renamed has an event.
+  claim every method except [step, note] {
+    @renamed_unrecorded() == (old self).renamed_unrecorded()
+  }
 
   claim every method { @program == old @program and @config == old @config }
   claim every method except [step] { (@recording is none) == (old @recording is none) }
@@ -384,6 +389,7 @@ pub fn Core.step(edit self) -> List<Event> fails TooFewRegisters {
   claim terminates
   claim fails == (old self).cannot_go_on()
   claim if fails refusal { identical(self, old self) and @is_explained_by(refusal) }
+  claim if succeeds { renamed_in(result) == @stats.renamed - old @stats.renamed }
 
   if @is_too_small() { fail @refusal() }
   @recording = Recording { free_count: @renamer.pool.free.size }
@@ -417,6 +423,10 @@ fn Core.refusal(self) -> TooFewRegisters {
 
 // Records an action that has just been taken, if step was called.
 inline fn Core.note(edit self, id: Size, address: Address, action: Action) {
+  claim @recording is none
+    or @renamed_unrecorded()
+      == (old self).renamed_unrecorded() - Int(action is :renamed(_) | :eliminated(_))
+
   edit recording = @recording else return
 
   // No action both frees and allocates, so what this one freed is at the back of the queue.

@@ -8,7 +8,7 @@
 pub module
 
 import ./assembler
-import ./charges { adds_up_to, is_ranked }
+import ./charges
 import ./counter { counter_is_full }
 import ./events
 import ./holders
@@ -87,11 +87,6 @@ pub fn run(
     }
   }
 
-  claim if succeeds {
-    adds_up_to(result.charges, result.stats.register_stalls, result.stats.window_stalls)
-      and is_ranked(result.charges)
-  }
-
   // Two more registers than the names that a program writes are enough, so 10 always are.
   claim if fails TooFewRegisters(refusal) {
     config.registers < refusal.enough <= 10 and refusal.enough == written_names(program).size + 2
@@ -103,6 +98,8 @@ pub fn run(
 // Returns all that has happened in a core's cycles so far, whether or not it's done or was refused.
 // A core keeps no events, so this runs those cycles again on a new one.
 pub fn report_so_far(core: Core, max_events: Size = default_max_events) -> Report fails TooLong {
+  claim if succeeds { result.program == core.program }
+
   last_cycle = core.stats.cycles
   report.record(core.program, core.config, max_events, last_cycle) catch TooFewRegisters(_) {
     panic("a core with the same program and Config has run these cycles")

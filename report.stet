@@ -1,26 +1,35 @@
 // A run from its first cycle, whole or in part, and how it's shown as a table.
 
 import unicode
-import ./charges { Charge, format_charges }
-import ./events { Action, Event }
+import ./charges { Charge, adds_up_to, format_charges, is_ranked }
+import ./counter { counter_is_full }
+import ./events { Action, Event, renamed_in }
 import ./isa { Instruction, Name, name_count }
 import ./listing { Row, format_listing, rows_of }
 import ./lives { Life, format_lives, lives_of }
-import ./meaning { state_after }
+import ./meaning { ends_after, state_after }
 import ./pipeline { Config, Core, Stats }
 import ./pool { zero_register }
 import ./renaming { Entry, RegisterMap }
-import ./sizing { TooFewRegisters }
+import ./sizing { TooFewRegisters, written_names }
 
-pub data Report {
-  program: List<Instruction>,
-  events: List<Event>,
-  stats: Stats,
+// The views replay the events from cycle 1, and look up their addresses in the program. So that the
+// parts always belong together, only `record` makes a Report, and nothing changes one.
+pub type Report {
+  pub readonly program: List<Instruction>,
+  pub readonly events: List<Event>,
+  pub readonly stats: Stats,
   // What the retired instructions left in each name, indexed by Int(name).
-  values: List<Int>,
+  pub readonly values: List<Int>,
   // What the stalls were charged to, as Core.charges returns it.
-  charges: List<Charge> = [],
+  pub readonly charges: List<Charge>,
 }
+  claim renamed_in(@events) == @stats.renamed
+  claim @values.size == name_count and every name: Name {
+    @values[Int(name)] == state_after(@program, @stats.retired).value_of(name)
+  }
+
+  claim adds_up_to(@charges, @stats.register_stalls, @stats.window_stalls) and is_ranked(@charges)
 
 pub data TooLong { max_events: Size }
 
@@ -37,6 +46,13 @@ pub fn record(
   max_events: Size,
   last_cycle: Size? = none,
 ) -> Report fails TooLong | TooFewRegisters {
+  claim never panics except [counter_is_full]
+  claim if succeeds { result.program == program }
+  claim if succeeds and last_cycle is none { ends_after(program, result.stats.retired) }
+  claim if fails TooFewRegisters(refusal) {
+    config.registers < refusal.enough <= 10 and refusal.enough == written_names(program).size + 2
+  }
+
   var core = Core(program, config), log = List<Event>()
   while not core.is_done() and core.stats.cycles != last_cycle {
     log.append(core.step())

@@ -16,7 +16,7 @@ test "the summary puts each total beside its own label" {
     discarded: 10,
   }
 
-  expect Report { program: [], events: [], stats, values: [] }.summary() == """
+  expect Report { program: [], events: [], stats, values: [], charges: [] }.summary() == """
     111  cycles
     100  instructions retired
       3  moves eliminated

@@ -17,14 +17,14 @@ fn main() {
   var report = renamer.run(stalling, renamer.Config { registers: 10 })
   other = renamer.run(renamer.assemble("set r5, 1\nset r6, 2\nset r7, 3"))
   $1
-  Console.print("{report.listing_table()} {report == other} {other}")
+  Console.print("{report.listing_table()} {report == other}")
 }
 END
   stet check $program 2>&1
 }
 
 expect_refused() {
-  if ! check "$1" | grep -q "false_report.stet:7:.*readonly"; then
+  if ! check "$1" | grep -q "false_report.stet:7:.*error: private-field"; then
     echo "This isn't refused for changing a report: $1"
     status=1
   fi

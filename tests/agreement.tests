@@ -274,3 +274,37 @@ test "they agree in cores of 3 to 9 registers, which refuse just the programs th
   expect runs.count(stats => stats.restores > 0 and stats.walks > 0) > 30
   expect runs.count(stats => stats.walk_cycles > stats.walks) > 50
 }
+
+// Shows a core's run so far in every table, and returns the listing.
+fn expect_every_table(core: Core) -> List<Row> {
+  report = renamer.report_so_far(core)
+  rows = report.listing()
+  listing = report.listing_table()
+  expect listing.lines()[1..].size == core.stats.renamed
+  expect listing.count("still in the window") == rows.count(row => row.departure is none)
+  expect report.lives_table().lines()[1..].size == report.lives().size
+  expect report.charges_table() == core.charges_table()
+  expect report.timeline().count("retired") == core.stats.retired
+  rows
+}
+
+test "they agree on a run that's stopped at any cycle, and every table can show it" {
+  set_time_limit(120s)
+
+  var rng = random.new(3), in_a_walk = 0
+  for _ in 0..500 {
+    registers = 3 + rng.below(20)
+    config = Config { ..random_config(edit rng, registers), checkpoints: rng.below(2) }
+    program = random_program(edit rng)
+    for cycles in 0..20 {
+      if compare(program, config, cycles).cycles < cycles { break }
+      var core = Core(program, config)
+      core.run(cycles)
+      rows = expect_every_table(core)
+      thrown_away = rows.count(row => row.departure?.exit is some(:dropped | :undone))
+      in_a_walk += Int(thrown_away < core.stats.discarded)
+    }
+  }
+
+  expect in_a_walk > 30
+}
