@@ -60,8 +60,17 @@ test "each label of a long program names its own instruction" {
 
 test "only LF or CR LF ends a line" {
   expect assemble("zero r1 # a comment{each("\n", "\r\n")}zero r2") == [:zero(:r1), :zero(:r2)]
-  expect assemble("zero r1 # a comment\rzero r2") == [:zero(:r1)]
   expect assemble("zero r1\rzero r2") fails AssemblyError { line_number: 1, .. }
+}
+
+test "a comment that seems to end before its line does is refused" {
+  expect assemble("# c\rset r1, 1\rset r2, 2") fails AssemblyError { line_number: 1, .. }
+
+  character = each("\r", "\u{b}", "\u{c}", "\u{85}", "\u{2028}", "\u{2029}")
+  expect assemble("set r1, 1\nset r2, 2 # two{character}add r3, r1, r2") fails AssemblyError {
+    line_number: 2,
+    ..,
+  }
 }
 
 test "an address has no sign, so it can't be taken for a distance" {
