@@ -73,6 +73,38 @@ test "a comment that seems to end before its line does is refused" {
   }
 }
 
+// An editor may start a new line at any of these.
+table Break           | text: Str {
+  lf                  | "\n"
+  cr_lf               | "\r\n"
+  cr                  | "\r"
+  vt                  | "\u{b}"
+  ff                  | "\u{c}"
+  nel                 | "\u{85}"
+  line_separator      | "\u{2028}"
+  paragraph_separator | "\u{2029}"
+}
+
+type ShownLine { instruction: Instruction?, has_comment: Bool, end: Break }
+
+test "text assembles to the instructions that an editor shows, or is refused" (
+  lines: List<ShownLine>,
+) {
+  var source = ""
+  for line in lines {
+    if line.instruction is some(instruction) { source.add("{instruction}") }
+    if line.has_comment { source.add(" # zero r7") }
+    source.add(line.end.text)
+  }
+
+  program = assemble(source) catch _ {
+    expect lines.any(line => line.end is not :lf | :cr_lf)
+    return
+  }
+
+  expect program == lines.filter_map(line => line.instruction)
+}
+
 test "an address has no sign, so it can't be taken for a distance" {
   instruction = each("jump", "beq r1, 0,")
   target = each("@+2", "@+0", "@-0", "@-2")
