@@ -183,8 +183,14 @@ Like `run`, it takes a `max_events`, and fails with `TooLong` if there are more.
 
 ## The instructions
 The names are r0 to r7. Each holds a signed 64-bit number, and starts at 0. A line may begin with
-`label:` and end with `# a comment`. Only LF or CR LF ends a line, so a comment runs on past a lone
-CR. A program ends when it goes past its last instruction.
+`label:` and end with `# a comment`. A program ends when it goes past its last instruction.
+
+Only LF or CR LF ends a line. An editor may also show a new line after a lone CR, VT, FF, NEL, U+2028
+or U+2029, so a comment is refused if one of those is followed by more than white space:
+
+```text
+line 2: the comment goes on after a carriage return (CR), since only LF or CR LF ends a line
+```
 
 | Instruction | Meaning | Cycles to run |
 |-|-|-|

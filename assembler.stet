@@ -3,6 +3,16 @@
 
 import ./isa { Address, Condition, Instruction, Name, Operand, Operation }
 
+// An editor may show a new line after any of these, though only LF or CR LF ends one.
+pub table FalseLineEnd | character: Char | description: Str {
+  cr                   | '\r'            | "a carriage return (CR)"
+  vt                   | '\u{b}'         | "a vertical tab (VT)"
+  ff                   | '\u{c}'         | "a form feed (FF)"
+  nel                  | '\u{85}'        | "a next-line character (NEL)"
+  line_separator       | '\u{2028}'      | "a line separator (U+2028)"
+  paragraph_separator  | '\u{2029}'      | "a paragraph separator (U+2029)"
+}
+
 pub type Mistake =
   | unknown_mnemonic(Text)
   | operand_count(Int)  // This holds the number that the instruction takes.
@@ -12,6 +22,7 @@ pub type Mistake =
   | bad_label(Text)
   | repeated_label(Text)
   | unknown_label(Text)
+  | comment_goes_on(FalseLineEnd)
 
 pub data AssemblyError { line_number: Int, mistake: Mistake }
 
@@ -26,6 +37,8 @@ pub AssemblyError is Shown {
       :bad_label(word) => "'{word}' can't be a label, which has only letters, digits and _"
       :repeated_label(word) => "the label '{word}' is already defined"
       :unknown_label(word) => "the label '{word}' isn't defined"
+      :comment_goes_on(end) =>
+        "the comment goes on after {end.description}, since only LF or CR LF ends a line"
     }
 
     "line {@line_number}: {reason}"
@@ -40,7 +53,11 @@ pub fn assemble(source: Str) -> List<Instruction> fails AssemblyError {
   var labels = Map<Text, Address>(), statements = List<Statement>()
   for index, line in source.lines() {
     line_number = index + 1
-    (code, _) = line.cut('#')
+    (code, after_hash) = line.cut('#')
+    if after_hash is some(comment) and false_end_before_text(comment) is some(end) {
+      fail AssemblyError { line_number, mistake: :comment_goes_on(end) }
+    }
+
     (before_colon, after_colon) = code.cut(':')
     if after_colon is not none {
       define_label(edit labels, before_colon.trim(), statements.size) catch mistake {
@@ -55,6 +72,21 @@ pub fn assemble(source: Str) -> List<Instruction> fails AssemblyError {
   statements.map(statement => parse_instruction(statement.text, labels) catch mistake {
     fail AssemblyError { line_number: statement.line_number, mistake }
   })
+}
+
+// Returns a comment's first false line end, if more than white space follows it. That text would
+// look like a line of its own, and yet never be assembled.
+fn false_end_before_text(comment: Str) -> FalseLineEnd? {
+  var first: FalseLineEnd? = none
+  for character in comment.chars {
+    if first is none {
+      first = FalseLineEnd.all.first_where(end => end.character == character)
+    } else if not character.is_space() {
+      return first
+    }
+  }
+
+  none
 }
 
 fn define_label(edit labels: Map<Text, Address>, label: Str, address: Address) {

@@ -63,14 +63,45 @@ test "only LF or CR LF ends a line" {
   expect assemble("zero r1\rzero r2") fails AssemblyError { line_number: 1, .. }
 }
 
-test "a comment that seems to end before its line does is refused" {
-  expect assemble("# c\rset r1, 1\rset r2, 2") fails AssemblyError { line_number: 1, .. }
+const false_ends: List<(Text, Text)> = [
+  ("\r", "a carriage return (CR)"),
+  ("\u{b}", "a vertical tab (VT)"),
+  ("\u{c}", "a form feed (FF)"),
+  ("\u{85}", "a next-line character (NEL)"),
+  ("\u{2028}", "a line separator (U+2028)"),
+  ("\u{2029}", "a paragraph separator (U+2029)"),
+]
 
-  character = each("\r", "\u{b}", "\u{c}", "\u{85}", "\u{2028}", "\u{2029}")
-  expect assemble("set r1, 1\nset r2, 2 # two{character}add r3, r1, r2") fails AssemblyError {
-    line_number: 2,
-    ..,
+fn goes_on(line_number: Int, name: Str) -> Text {
+  "line {line_number}: the comment goes on after {name}, since only LF or CR LF ends a line"
+}
+
+test "a comment that seems to end before its line does is refused" {
+  expect complaint("# c\rset r1, 1\rset r2, 2") == goes_on(1, "a carriage return (CR)")
+  for (end, name) in false_ends {
+    expect complaint("set r1, 1\nset r2, 2 # two{end}add r3, r1, r2") == goes_on(2, name)
+    expect complaint("#{end} \t\r\u{c}x\r\n") == goes_on(1, name)
+    expect complaint("# one{end}# two") == goes_on(1, name)
+
+    // The hidden label is the cause, so this isn't reported as a label that isn't defined.
+    expect complaint("jump end\n# c{end}end:") == goes_on(2, name)
   }
+}
+
+test "a comment may have white space after a false line end" {
+  both = [Instruction.set(:r1, 1), :set(:r2, 2)]
+  expect assemble("set r1, 1 # one\r\r\nset r2, 2 # two\r") == both
+  expect assemble("set r1, 1\rset r2, 2") fails AssemblyError { line_number: 1, .. }
+
+  blank = each("", " \t", "\u{a0}\u{3000}", "\r\u{b}\u{c}\u{85}\u{2028}\u{2029}")
+  for (end, _) in false_ends {
+    expect assemble("set r1, 1 # one{end}{blank}\nset r2, 2 #{end}{blank}") == both
+  }
+}
+
+test "a comment may have any other character, and may come after a CR" {
+  expect assemble("zero r1 # \t\u{0}\u{1c}\u{a0}\u{2027}\u{202a} Å … zero r2") == [:zero(:r1)]
+  expect assemble("top:\rzero r1\r# a comment") == [:zero(:r1)]
 }
 
 // An editor may start a new line at any of these.

@@ -29,6 +29,7 @@ pub type Operand = isa.Operand
 pub type Instruction = isa.Instruction
 pub type AssemblyError = assembler.AssemblyError
 pub type Mistake = assembler.Mistake
+pub type FalseLineEnd = assembler.FalseLineEnd
 
 pub type Config = pipeline.Config
 pub type RegisterCount = pool.RegisterCount
