@@ -43,7 +43,8 @@ wrong branch is found first.
 `report.events` has the same story as data: each event's cycle, instruction and action, the map
 after it, and the registers that it freed. `report.stats` has the totals, which `report.summary()`
 returns as text. `run` fails once a run has more than `max_events`, which is a million by default,
-or if the core is too small for the program (see "Choosing a size").
+or if the core is too small for the program (see "Choosing a size"). To lift a limit, see "Ranges,
+and asking for no limit".
 
 To go a cycle at a time, make a `renamer.Core(program, config)`:
 
@@ -209,10 +210,10 @@ Arithmetic wraps. Dividing by 0 gives -1, with the dividend as its remainder. An
 ## The core
 | Config | Default | Meaning |
 |-|-|-|
-| `registers` | 32 | Hidden registers, including p0, from 3 to 65,536 |
-| `checkpoints` | 4 | Copies of the map that branches can hold at once. It may be 0 |
+| `registers` | 32 | Hidden registers, including p0 |
+| `checkpoints` | 4 | Copies of the map that branches can hold at once |
 | `window` | 32 | Instructions that can be renamed and not yet retired |
-| `width` | 4 | Instructions renamed, retired or undone in a cycle, from 1 to 64 |
+| `width` | 4 | Instructions renamed, retired or undone in a cycle |
 | `eliminates` | true | If false, moves and zeroing take a register and a cycle |
 
 Each cycle retires finished instructions in order, finishes those that are due, and renames more.
@@ -222,6 +223,37 @@ not. A checkpoint restores the map in one cycle, while a walk undoes `width` ins
 A register's count is the number of places that refer to it: the map, each checkpoint, and each
 unretired instruction's inputs, result and displaced register. An eliminated instruction reads
 nothing, so it has no inputs. p0 has one more, so it's never free.
+
+## Ranges, and asking for no limit
+| Setting or limit | Range | To check a number | For no limit |
+|-|-|-|-|
+| `registers` | 3 to 65,536 | `renamer.RegisterCount.of(n)` | There's always one |
+| `width` | 1 to 64 | `renamer.Width.of(n)` | There's always one |
+| `window` | 1 to 2^56 | `renamer.WindowSize.of(n)` | `Size.largest()` |
+| `checkpoints` | 0 to 2^56 | `Size.of(n)` | `Size.largest()` |
+| `max_events`, of `run` and `report_so_far` | 0 to 2^56 | `Size.of(n)` | `Size.largest()` |
+| `cycles`, of a Core's `run` | 0 to 2^56 | `Size.of(n)` | `Size.largest()` |
+
+**For no limit, write `Size.largest()`,** which is 2^56, and more than a run could reach.
+`Int.max_value()` and -1 are out of range.
+
+**A number that's out of range panics,** which stops your program with words such as "not a valid
+Size", and `catch` doesn't handle that. If it's a literal, your program doesn't compile. So check a
+number that was typed in or worked out. Each `of` returns the number, or none if it's out of range:
+
+```stet
+window = renamer.WindowSize.of(typed) else {
+  Console.print("The window can't be {typed}")
+  return
+}
+
+config = Config { window, checkpoints: Size.largest() }
+report = renamer.run(program, config, max_events: Size.largest())
+var core = renamer.Core(program, config)
+core.run(Size.largest())
+```
+If a program never ends, then with no limit on cycles a Core's `run` never returns. With none on
+events, or on the window, it can fill the memory.
 
 ## Choosing a size
 A core can have as few as 3 registers, counting p0. It's the same machine, with all eight names,
@@ -261,9 +293,6 @@ has the core's `registers`, the `address` and `instruction`, and a size that's `
 `run` returns no report then. A Core stays as its last cycle left it, so `holders_table()` shows who
 has the registers, and `renamer.report_so_far(core)` how it got there. It isn't done, and refuses
 each further cycle in the same way.
-
-Putting a size outside 3 to 65,536 in a Config panics. To check one that was typed in, use
-`renamer.RegisterCount.of(n)`, which returns none if it's out of range.
 
 ## What's proved
 These hold for the map, the window and the counts (renaming.stet and pool.stet), after any sequence
@@ -308,7 +337,7 @@ These hold for the whole core (pipeline.stet), with any program and any Config:
   ties go to the lower address.
 - `assemble`, `run`, making a `Core`, and its `step`, `run`, `value_of`, `holders`, `held_registers`
   and `charges` never panic, unless the memory runs out or a count outgrows its type, which would
-  take decades of running. But making a Config with a setting that's out of range does panic.
+  take decades of running. But giving a setting or a limit that's out of range does panic.
 
 The six operations and the four comparisons are proved to give the answers that are described above.
 
@@ -335,5 +364,5 @@ that the listing has a row for each instruction renamed. Another 3,000 run the s
 500 more are stopped at each of their first 20 cycles, even in a walk, and shown in every table.
 
 What the assembler makes of a text, the timeline, the summary, the views' tables and their speed,
-a refusal's words, when `run` fails for `max_events`, and a long run's memory have tests of their
-own.
+a refusal's words, the ranges, when a report is refused for `max_events`, that a Report can't be made
+by hand, and a long run's memory have tests of their own.
