@@ -1,11 +1,7 @@
 # Notes
 
 ## Open questions
-- Is it right that a core refuses a program only when it gets to the instruction that can't fit?
-  Below 10 registers, p0 and the names can hold them all, so a new result would wait forever, which
-  rule 7 forbids. The ticket for small cores doesn't say what happens then. Whether a program gets
-  there depends on the way its branches go, so refusing it when the Core is made would also turn
-  down programs that fit. The price is that `step` and `Core.run` can fail after some good cycles.
+None.
 
 ## Rules that must always hold
 1. Every hidden register is either free or referenced, never both, and its count is exact.
@@ -34,6 +30,8 @@
 
 ## Other rules that a user would notice
 - Free registers are handed out in the order that they were freed.
+- A program that can't fit is refused only when the core gets to that instruction, and never when
+  the Core is made. So a caller of `run` or `step` may have to handle that, on a core of any size.
 - Only moves and zeroings that retire count as eliminated, though the events show wrong-path ones too.
 - Zeroing is recognized from an instruction's text, so `xor r1, r2, r3` runs even if r2 and r3 share
   a register.
