@@ -1,7 +1,7 @@
 // Takes each view of the largest reports and cores, in shapes that would show up any work that's
 // quadratic, and fails if one is slow or the wrong size.
 
-import renamer { Config, Core }
+import renamer { Config, Core, Report }
 
 const largest = Config { registers: 1 << 16, checkpoints: 1 << 16, window: 1 << 16, width: 64 }
 
@@ -21,6 +21,9 @@ fn main() {
     "div r1, r1, 1\n".repeat(100) + "beq r1, r1, end\n" + "mul r2, r1, r1\n".repeat(70_000)
   view_report("restores", counted_loop(14, "{wrong_path}end:\n"), largest)
   view_report("walks", counted_loop(7, "{wrong_path}end:\n"), Config { ..largest, checkpoints: 0 })
+
+  view_endless("jumps", "top: jump top", 7_800)
+  view_endless("divisions", "top: div r1, r1, 1\njump top", 620_000)
 
   view_full_core("results", "div r1, r1, r1\n")
   view_full_core("checkpoints", "bne r1, r1, end\n")
@@ -51,14 +54,22 @@ fn counted_loop(passes: Int, body: Str) -> Text {
 
 fn view_report(label: Str, source: Str, config: Config) {
   report = renamer.run(renamer.assemble(source), config)
+  insist(report.listing().size == report.stats.retired + report.stats.discarded, "all have left")
+  take_views(label, report)
+}
+
+fn view_endless(label: Str, source: Str, cycles: Size) {
+  var core = Core(renamer.assemble(source), largest)
+  core.run(cycles)
+  take_views("endless {label}", renamer.report_so_far(core))
+}
+
+fn take_views(label: Str, report: Report) {
   stats = report.stats
   Console.print("A report of {label}, with {report.events.size} events")
   insist(report.events.size > 900_000, "the report is too small")
 
-  insist(
-    rows_in("listing", () => report.listing_table()) == stats.retired + stats.discarded,
-    "rows",
-  )
+  insist(rows_in("listing", () => report.listing_table()) == stats.renamed, "rows")
   insist(rows_in("lives", () => report.lives_table()) == report.lives().size, "lives")
   insist(rows_in("charges", () => report.charges_table()) == report.charges.size, "charges")
   insist(
