@@ -250,7 +250,7 @@ internal fn Core.retired_value_of(self, name: Name) -> Int {
   claim never panics
   claim result == state_after(@program, @stats.retired).value_of(name)
 
-  proof retired_values_are_right(self, name)
+  proof retired_values_are_right(self, name)  // This is why the register has a value.
   @cells[@renamer.retired_register_of(name)].value else panic("a result retires with its value")
 }
 
