@@ -48,7 +48,7 @@ None.
 - A jump and an eliminated instruction each take a place in the window until they retire.
 - Assembly is case-sensitive, and its numbers are decimal.
 - In a comment, the white space that may follow a lone CR or the like is Unicode's, which includes a
-  no-break space but not a zero-width one. If a comment has several, a refusal names the first.
+  no-break space but not a zero-width one. A refusal names the first of those false line ends.
 - Holders are listed in this order: p0's permanent hold, the names in the map, and then unretired
   instructions, oldest first. One that a walk has yet to undo is still a holder, and is marked so.
 - Asking for the holders of a register that the core lacks is refused.

@@ -186,8 +186,8 @@ Like `run`, it takes a `max_events`, and fails with `TooLong` if there are more.
 The names are r0 to r7. Each holds a signed 64-bit number, and starts at 0. A line may begin with
 `label:` and end with `# a comment`. A program ends when it goes past its last instruction.
 
-Only LF or CR LF ends a line. An editor may also show a new line after a lone CR, VT, FF, NEL, U+2028
-or U+2029, so a comment is refused if one of those is followed by more than white space:
+Only LF or CR LF ends a line. An editor may also show a new line after a lone CR, VT, FF, NEL,
+U+2028 or U+2029, so a comment is refused if one of those is followed by more than white space:
 
 ```text
 line 2: the comment goes on after a carriage return (CR), since only LF or CR LF ends a line
@@ -227,8 +227,8 @@ nothing, so it has no inputs. p0 has one more, so it's never free.
 ## Ranges, and asking for no limit
 | Setting or limit | Range | To check a number | For no limit |
 |-|-|-|-|
-| `registers` | 3 to 65,536 | `renamer.RegisterCount.of(n)` | There's always one |
-| `width` | 1 to 64 | `renamer.Width.of(n)` | There's always one |
+| `registers` | 3 to 65,536 | `renamer.RegisterCount.of(n)` | Not possible |
+| `width` | 1 to 64 | `renamer.Width.of(n)` | Not possible |
 | `window` | 1 to 2^56 | `renamer.WindowSize.of(n)` | `Size.largest()` |
 | `checkpoints` | 0 to 2^56 | `Size.of(n)` | `Size.largest()` |
 | `max_events`, of `run` and `report_so_far` | 0 to 2^56 | `Size.of(n)` | `Size.largest()` |
@@ -252,8 +252,8 @@ report = renamer.run(program, config, max_events: Size.largest())
 var core = renamer.Core(program, config)
 core.run(Size.largest())
 ```
-If a program never ends, then with no limit on cycles a Core's `run` never returns. With none on
-events, or on the window, it can fill the memory.
+Keep a limit for a program that may never end. Without one, a Core's `run` would never return, and
+`renamer.run` would fill the memory with events.
 
 ## Choosing a size
 A core can have as few as 3 registers, counting p0. It's the same machine, with all eight names,
@@ -343,7 +343,7 @@ The six operations and the four comparisons are proved to give the answers that 
 
 ## What's only tested
 The proofs don't cover:
-- The events and the totals, other than `stats.retired` and the number of renamings.
+- The events and the totals, other than `stats.retired`.
 - The timing, other than the limit on a stall: latencies, width, guesses and how long recovery takes.
 - That the core stalls only when it has to, and that `step` runs just one cycle.
 - When a branch takes a checkpoint, uses it and gives it up.
@@ -364,5 +364,5 @@ that the listing has a row for each instruction renamed. Another 3,000 run the s
 500 more are stopped at each of their first 20 cycles, even in a walk, and shown in every table.
 
 What the assembler makes of a text, the timeline, the summary, the views' tables and their speed,
-a refusal's words, the ranges, when a report is refused for `max_events`, that a Report can't be made
-by hand, and a long run's memory have tests of their own.
+a refusal's words, the ranges, when a report is refused for `max_events`, that a Report can't be
+made by hand, and a long run's memory have tests of their own.
