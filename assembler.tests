@@ -88,6 +88,10 @@ test "a comment that seems to end before its line does is refused" {
   }
 }
 
+test "a lone # after a false line end is more than white space" {
+  expect complaint("zero r1 # one\r#") == goes_on(1, "a carriage return (CR)")
+}
+
 test "a comment may have white space after a false line end" {
   both = [Instruction.set(:r1, 1), :set(:r2, 2)]
   expect assemble("set r1, 1 # one\r\r\nset r2, 2 # two\r") == both

@@ -107,3 +107,10 @@ test "the timeline's rows give the cycle of every event in a long run" {
 test "the timeline of an empty program is just its heading" {
   expect run([]).timeline().lines().size == 1
 }
+
+test "a wrong guess costs a walk even with nothing to undo" {
+  result = run(assemble("beq r0, 0, @1"), Config { checkpoints: 0 })
+  expect result.stats.cycles == 3 and result.stats.discarded == 0
+  expect result.stats.walks == 1 and result.stats.walk_cycles == 1
+  expect result.timeline().lines()[2] == "    2  0  beq r0, 0, @1  wrong, walking back 0    31"
+}

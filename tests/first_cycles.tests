@@ -131,3 +131,13 @@ test "a report so far may use all of max_events, which is a million by default" 
   expect report_so_far(core, max_events: 1) fails TooLong { max_events: 1 }
   expect report_so_far(core_after(200_000, "jump @0")) fails TooLong { max_events: 1_000_000 }
 }
+
+test "a wide core's first cycle can rename fifty instructions, and finish none" {
+  config = Config { registers: 64, window: 64, width: 64 }
+  report = report_after(1, "div r1, r0, 1;".repeat(50), config)
+  lines = report.listing_table().lines()[1..]
+  expect report.listing().size == 50 and lines.size == 50
+  expect lines.all(line => line.contains("not yet") and line.contains("still in the window"))
+  expect report.lives().size == 50 and report.lives().all(life => life.computed is none)
+  expect report.value_of(:r1) == 0
+}

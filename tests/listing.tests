@@ -90,3 +90,26 @@ test "a loop has a row for each time that an instruction was renamed" {
 test "an empty program has no rows" {
   expect report_of("").listing().is_empty() and report_of("").listing_table().lines().size == 1
 }
+
+test "a branch to itself is guessed taken, so its wrong path is the same branch again" {
+  report = report_of("bne r0, 0, @0; set r1, 5", Config { checkpoints: 1 })
+  expect report.stats.cycles == 5 and report.stats.restores == 1 and report.stats.discarded == 3
+  expect report.listing().map(row => row.address) == [0, 0, 0, 0, 1]
+  expect stories(report.listing()) == [
+    ("bne p0, 0, @0", 1, 2, 3, :retired),
+    ("bne p0, 0, @0", 1, none, 2, :dropped),
+    ("bne p0, 0, @0", 1, none, 2, :dropped),
+    ("bne p0, 0, @0", 1, none, 2, :dropped),
+    ("set p1, 5", 3, 4, 5, :retired),
+  ]
+}
+
+test "zeroing goes by the text alone, even if two names share a register" {
+  report = report_of("set r1, 7; move r2, r1; xor r3, r1, r2; xor r4, r1, r1")
+  expect stories(report.listing()[2..])
+    == [("xor p2, p1, p1", 1, 3, 4, :retired), ("shares p0", 1, 1, 4, :retired)]
+
+  expect report.stats.moves_eliminated == 1 and report.stats.zeroings_eliminated == 1
+  expect report.value_of(:r3) == 0 and report.value_of(:r4) == 0
+  expect report.lives()[0].register == 1 and report.lives()[0].highest_count == 6
+}

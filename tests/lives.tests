@@ -84,3 +84,13 @@ test "p0 has no life, whatever shares it" {
   report = report_of(each("", "zero r1; move r2, r1"))
   expect report.lives().is_empty() and report.lives_table().lines().size == 1
 }
+
+test "a name that's copied to itself shares its own register" {
+  report = report_of("set r1, 7; move r1, r1; add r1, r1, 1", Config { registers: 3 })
+  expect report.stats.cycles == 4 and report.value_of(:r1) == 8
+  expect report.stats.register_stalls == 0 and report.stats.window_stalls == 0
+
+  life = report.lives()[0]
+  expect life.register == 1 and life.shared_by == [1] and life.highest_count == 5
+  expect life.freed == Freed { cycle: 4, id: 2, cause: :retirement }
+}

@@ -106,3 +106,11 @@ test "an empty program is done at once on the smallest core" {
   core = core_after(0, "", Config { registers: 3 })
   expect core.is_done() and core.counts() == [9, 0, 0]
 }
+
+test "with the window full and no register free, the stall is the window's" {
+  source = "div r1, r0, 0; set r2, 1; zero r2; set r2, 2"
+  report = report_of(source, Config { registers: 3, window: 3 })
+  expect report.stats.cycles == 16 and numbers(report.charges) == [(0, 0, 13)]
+  expect story(report.listing()[3]) == ("set p2, 2", 14, 15, 16)
+  expect report.value_of(:r1) == -1 and report.value_of(:r2) == 2
+}
