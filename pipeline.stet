@@ -7,62 +7,22 @@ import ./calendar { Calendar }
 import ./charges {
   Charge, adds_up_to, blank_ledger, format_charges, is_ledger_for, is_ranked, ranked,
 }
+import ./config { Config }
 import ./counter { counter_is_full, increment, plus }
+import ./decoding { Decoded, decode, is_guessed_taken }
 import ./events { Action, Event, renamed_in }
 import ./holders {
   HeldRegister, Hold, Holder, NoSuchRegister, format_holders, group_by_register, map_holds,
 }
 import ./isa { Address, Instruction, Name, Operand, name_count }
 import ./meaning { State, ends_after, state_after }
-import ./pool { Hidden, RegisterCount }
+import ./pool { Hidden }
 import ./renaming {
   Effect, Entry, History, RegisterMap, Renamer, Request, full_idle_core_is_small, maps_are_needed,
   needs_are_counted, references,
 }
 import ./sizing { TooFewRegisters, enough_registers, is_written, writes, written_names }
-
-pub type WindowSize = Size where it >= 1
-
-// Without a limit, one cycle could go round an endless loop until the memory ran out. This one is
-// several times the width of any real core.
-pub type Width = Int where 1 <= it <= 64
-
-pub data Config {
-  // The number of hidden registers, including the one that always holds zero.
-  registers: RegisterCount = 32,
-  // The number of copies of the map that branches can hold at once.
-  checkpoints: Size = 4,
-  // The most instructions that can be renamed and not yet retired.
-  window: WindowSize = 32,
-  // The most instructions that are renamed, retired or undone in a cycle.
-  width: Width = 4,
-  // If this is false, moves and zeroing take a register and a cycle like any other instruction.
-  eliminates: Bool = true,
-}
-
-pub data Stats {
-  cycles: Size = 0,
-  renamed: Size = 0,
-  retired: Size = 0,
-  // These two count only instructions that retired.
-  moves_eliminated: Size = 0,
-  zeroings_eliminated: Size = 0,
-  // These two count the cycles in which renaming stopped short.
-  register_stalls: Size = 0,
-  window_stalls: Size = 0,
-  // Each wrong branch is either a restore from a checkpoint or a backward walk.
-  restores: Size = 0,
-  walks: Size = 0,
-  walk_cycles: Size = 0,
-  // The instructions that were renamed after a wrong branch, and thrown away.
-  discarded: Size = 0,
-}
-
-// How the core deals with an instruction. Only the first needs an execution unit.
-type Handling = execute | eliminate_move | eliminate_zeroing | follow_jump
-
-// What can be worked out about an instruction before the program runs.
-type Decoded { request: Request, handling: Handling, latency: Size = 1 }
+import ./stats { Stats }
 
 // While the map is being brought back, nothing is renamed. A walk holds the number of instructions
 // that it has yet to undo, which are the youngest in the window.
@@ -182,44 +142,6 @@ pub fn Core.new(take program: List<Instruction>, config: Config = Config {}) -> 
     cells: List.filled(config.registers, Cell {}),
     path: proof_only([state_after(program, 0)]),
   }
-}
-
-fn decode(instruction: Instruction, eliminates: Bool) -> Decoded {
-  if eliminates and instruction.zeroed_name() is some(name) {
-    return Decoded {
-      request: Request { effect: :write(name, :zero) },
-      handling: :eliminate_zeroing,
-    }
-  }
-
-  match instruction {
-    :move(name, source) if eliminates => Decoded {
-      request: Request { effect: :write(name, :shared_with(source)) },
-      handling: :eliminate_move,
-    }
-    :move(name, source) => Decoded {
-      request: Request { effect: :write(name, :fresh), left: source },
-      handling: :execute,
-    }
-    :set(name, _) | :zero(name) => Decoded {
-      request: Request { effect: :write(name, :fresh) },
-      handling: :execute,
-    }
-    :compute(operation, name, left, right) => Decoded {
-      request: Request { effect: :write(name, :fresh), left, right: name_in(right) },
-      handling: :execute,
-      latency: operation.latency,
-    }
-    :branch(_, left, right, _) => Decoded {
-      request: Request { effect: :branch, left, right: name_in(right) },
-      handling: :execute,
-    }
-    :jump(_) => Decoded { request: Request { effect: :nothing }, handling: :follow_jump }
-  }
-}
-
-fn name_in(operand: Operand) -> Name? {
-  if operand is :register(name) { name } else { none }
 }
 
 // Says whether the program has ended, and all of its instructions have retired.
@@ -591,9 +513,6 @@ fn Core.operand(self, operand: Operand, register: Hidden?) -> Int {
 
   if operand is :number(number) { number } else { @input(register) }
 }
-
-// A branch that goes backward is probably a loop's.
-fn is_guessed_taken(address: Address, target: Address) -> Bool { target <= address }
 
 fn Core.resolve(edit self, position: Size, is_taken: Bool, target: Address) {
   proved require @is_next_to_finish(position) and @is_branch(position)

@@ -9,6 +9,7 @@ pub module
 
 import ./assembler
 import ./charges
+import ./config
 import ./counter { counter_is_full }
 import ./events
 import ./holders
@@ -21,6 +22,7 @@ import ./pool
 import ./renaming
 import ./report
 import ./sizing { written_names }
+import ./stats
 
 pub type Name = isa.Name
 pub type Operation = isa.Operation
@@ -31,16 +33,16 @@ pub type AssemblyError = assembler.AssemblyError
 pub type Mistake = assembler.Mistake
 pub type FalseLineEnd = assembler.FalseLineEnd
 
-pub type Config = pipeline.Config
+pub type Config = config.Config
 pub type RegisterCount = pool.RegisterCount
-pub type WindowSize = pipeline.WindowSize
-pub type Width = pipeline.Width
+pub type WindowSize = config.WindowSize
+pub type Width = config.Width
 pub type Core = pipeline.Core
 pub type TooFewRegisters = sizing.TooFewRegisters
 
 pub type Report = report.Report
 pub type TooLong = report.TooLong
-pub type Stats = pipeline.Stats
+pub type Stats = stats.Stats
 pub type Event = events.Event
 pub type Action = events.Action
 pub type Hidden = pool.Hidden

@@ -2,16 +2,18 @@
 
 import unicode
 import ./charges { Charge, adds_up_to, format_charges, is_ranked }
+import ./config { Config }
 import ./counter { counter_is_full }
 import ./events { Action, Event, renamed_in }
 import ./isa { Instruction, Name, name_count }
 import ./listing { Row, format_listing, rows_of }
 import ./lives { Life, format_lives, lives_of }
 import ./meaning { ends_after, state_after }
-import ./pipeline { Config, Core, Stats }
+import ./pipeline { Core }
 import ./pool { zero_register }
 import ./renaming { Entry, RegisterMap }
 import ./sizing { TooFewRegisters, written_names }
+import ./stats { Stats }
 
 // The views replay the events from cycle 1, and look up their addresses in the program. So that the
 // parts always belong together, only `record` makes a Report, and nothing changes one.
