@@ -1,6 +1,7 @@
 // The core: it renames instructions in order, runs each when its inputs are ready, and retires them
 // in order. It guesses which way each branch goes. There are always enough execution units.
 
+part pipeline/recording, pipeline/refusal, pipeline/views
 part proofs/pipeline
 
 import ./calendar { Calendar }
@@ -40,9 +41,6 @@ type Cell {
   // The value that the register has, or will have.
   promised: ProofOnly<Int> = proof_only(0),
 }
-
-// The events of the current cycle, and the number of registers that were free after the last.
-type Recording { events: List<Event> = [], free_count: Size }
 
 pub type Core {
   pub readonly config: Config,
@@ -151,129 +149,6 @@ pub fn Core.is_done(self) -> Bool {
   @next_address >= @program.size and @slots.is_empty()
 }
 
-pub fn Core.register_of(self, name: Name) -> Hidden { @renamer.register_of(name) }
-
-// Returns each hidden register's count of references. A register is free if its count is 0.
-pub fn Core.counts(self) -> [Int] { @renamer.pool.counts }
-
-// Returns the value in the register that a name has now, or none if it's yet to be computed.
-pub fn Core.value_of(self, name: Name) -> Int? {
-  claim never panics
-  claim if @is_done() {
-    result == state_after(@program, @stats.retired).value_of(name)
-  }
-
-  proof needs_are_counted(@renamer)
-  @cells[@renamer.register_of(name)].value
-}
-
-// Returns the value that the retired instructions left in a name.
-internal fn Core.retired_value_of(self, name: Name) -> Int {
-  claim never panics
-  claim result == state_after(@program, @stats.retired).value_of(name)
-
-  proof retired_values_are_right(self, name)  // This is why the register has a value.
-  @cells[@renamer.retired_register_of(name)].value else panic("a result retires with its value")
-}
-
-// Returns a holder for each reference to a register. This searches the whole window, so to look at
-// many registers, use held_registers.
-pub fn Core.holders(self, register: Int) -> List<Holder> fails NoSuchRegister {
-  claim never panics
-  claim fails == not (0 <= register < @config.registers)
-  claim if succeeds { @has_holders(Hidden(register), result) }
-
-  if not (0 <= register < @config.registers) { fail NoSuchRegister { register } }
-  @holds().filter(hold => hold.0 == register).map(hold => hold.1)
-}
-
-// Returns each register that isn't free, in order, with its holders.
-pub fn Core.held_registers(self) -> List<HeldRegister> {
-  claim never panics
-  claim every held in result { @is_shown_as(held) }
-  claim every register: Hidden {
-    result.count(held => held.register == register) == Int(@renamer.needs(register))
-  }
-
-  proof needs_are_counted(@renamer)
-  var registers = List<HeldRegister>()
-  for index, holders in take group_by_register(@holds(), @config.registers) {
-    invariant every register: Hidden {
-      registers.count(held => held.register == register)
-        == Int(register < index and @renamer.pool.count_of(register) > 0)
-    }
-
-    count = @renamer.pool.counts[index]
-    if count == 0 { continue }
-    registers.push(HeldRegister {
-      register: Hidden(index),
-      value: @cells[index].value,
-      count,
-      holders,
-    })
-  }
-
-  registers
-}
-
-pub fn Core.holders_table(self) -> Text { format_holders(@held_registers()) }
-
-// Returns every reference to any register: the core's own, the map's, and then the window's.
-fn Core.holds(self) -> List<(Hidden, Holder)> {
-  claim every register: Hidden {
-    result.count(hold => hold.0 == register) == @renamer.pool.count_of(register)
-  }
-
-  claim @lists_holds(result, @slots.size)
-  claim every hold in result { hold.0 < @config.registers } by {
-    prove result.count(other => other.0 == hold.0) > 0
-  }
-
-  var holds = map_holds(@renamer.map)
-  for position in 0..@slots.size {
-    invariant @lists_holds(holds, position)
-    invariant every register: Hidden {
-      holds.count(hold => hold.0 == register)
-        == references(@renamer.map, @renamer.window.items()[..position], register)
-    }
-
-    holds.append(@instruction_holds(position))
-  }
-
-  holds
-}
-
-fn Core.instruction_holds(self, position: Size) -> List<(Hidden, Holder)> {
-  proved require position < @slots.size
-  claim every register: Hidden {
-    result.count(hold => hold.0 == register)
-      == @renamer.window.items()[position].references(register)
-  }
-
-  claim every register: Hidden {
-    every holder: Holder {
-      result.has((register, holder))
-        == (holder is :instruction(hold) and @holds_at(position, register, hold))
-    }
-  }
-
-  Slot { id, address, .. } = @slots[position]
-  awaits_undo = position >= @live_count()
-  @renamer.window[position].holds().map(
-    ((register, role)) => (register, Holder.instruction(Hold { id, address, role, awaits_undo }))
-  )
-}
-
-// Returns what the stalls so far were charged to, with the largest total first.
-pub fn Core.charges(self) -> List<Charge> {
-  claim never panics
-  claim adds_up_to(result, @stats.register_stalls, @stats.window_stalls) and is_ranked(result)
-
-  ranked(@ledger)
-}
-
-pub fn Core.charges_table(self) -> Text { format_charges(@charges()) }
-
 // Runs until the program is done, or for this many cycles if that comes first. If the core turns
 // out to be too small for the program, this fails, and keeps the cycles that it could run.
 pub fn Core.run(edit self, cycles: Size) fails TooFewRegisters {
@@ -317,54 +192,6 @@ pub fn Core.step(edit self) -> List<Event> fails TooFewRegisters {
   @recording = Recording { free_count: @renamer.pool.free.size }
   @run(1)
   (@recording.take() else panic("only step ends a recording")).events
-}
-
-// Says whether the next instruction needs a register, with none free and nothing left to free one.
-// With the window empty no guess is open, so the program really does get to that instruction.
-fn Core.is_too_small(self) -> Bool {
-  claim result == @cannot_go_on()
-
-  proof full_idle_core_is_small(@renamer, Name.all)
-  @slots.is_empty()
-    and @renamer.pool.free.is_empty()
-    and @decoded.get(@next_address)?.request.effect is some(:write(_, :fresh))
-}
-
-fn Core.refusal(self) -> TooFewRegisters {
-  proved require @cannot_go_on()
-  claim @is_explained_by(result)
-
-  proof full_idle_core_is_small(@renamer, written_names(@program))
-  TooFewRegisters {
-    registers: @config.registers,
-    address: @next_address,
-    instruction: @program[@next_address],
-    enough: enough_registers(@program),
-  }
-}
-
-// Records an action that has just been taken, if step was called.
-inline fn Core.note(edit self, id: Size, address: Address, action: Action) {
-  claim @recording is none
-    or @renamed_unrecorded()
-      == (old self).renamed_unrecorded() - Int(action is :renamed(_) | :eliminated(_))
-
-  edit recording = @recording else return
-
-  // No action both frees and allocates, so what this one freed is at the back of the queue.
-  free = @renamer.pool.free
-  var freed = List<Hidden>()
-  for index in recording.free_count..free.size { freed.push(free[index]) }
-  recording.free_count = free.size
-  recording.events.push(Event {
-    cycle: @stats.cycles,
-    id,
-    address,
-    action,
-    map: @renamer.map,
-    freed,
-    free_count: free.size,
-  })
 }
 
 // The stages run last to first, so that an instruction passes through at most one in a cycle.
@@ -724,11 +551,4 @@ fn inputs_ready_at(cells: [Cell], entry: Entry) -> Size {
   if entry.left is some(register) { cycle = cells[register].ready_at }
   if entry.right is some(register) { cycle = max(cycle, cells[register].ready_at) }
   cycle
-}
-
-// At every point in a run, even an endless one, each name's register in the map of retired
-// instructions has the value that running them one at a time would give that name.
-pub proof fn retired_values_are_right(core: Core, name: Name) {
-  claim core.cells[core.renamer.maps[0][Int(name)]].value
-    == state_after(core.program, core.stats.retired).value_of(name)
 }

@@ -162,6 +162,13 @@ spec fn holds_values(map: RegisterMap, state: State, cells: [Cell]) -> Bool {
   }
 }
 
+// At every point in a run, even an endless one, each name's register in the map of retired
+// instructions has the value that running them one at a time would give that name.
+proof fn retired_values_are_right(core: Core, name: Name) {
+  claim core.cells[core.renamer.maps[0][Int(name)]].value
+    == state_after(core.program, core.stats.retired).value_of(name)
+}
+
 // Whether an instruction was given the register that its effect asks for.
 spec fn is_placed(history: History, effect: Effect, before: Renamer) -> Bool {
   :write(name, placement) = effect else return history is not :remap(_)

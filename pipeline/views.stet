@@ -1,0 +1,126 @@
+// Shows a core as it is between cycles. Nothing here changes it.
+
+part of pipeline
+
+pub fn Core.register_of(self, name: Name) -> Hidden { @renamer.register_of(name) }
+
+// Returns each hidden register's count of references. A register is free if its count is 0.
+pub fn Core.counts(self) -> [Int] { @renamer.pool.counts }
+
+// Returns the value in the register that a name has now, or none if it's yet to be computed.
+pub fn Core.value_of(self, name: Name) -> Int? {
+  claim never panics
+  claim if @is_done() {
+    result == state_after(@program, @stats.retired).value_of(name)
+  }
+
+  proof needs_are_counted(@renamer)
+  @cells[@renamer.register_of(name)].value
+}
+
+// Returns the value that the retired instructions left in a name.
+internal fn Core.retired_value_of(self, name: Name) -> Int {
+  claim never panics
+  claim result == state_after(@program, @stats.retired).value_of(name)
+
+  proof retired_values_are_right(self, name)  // This is why the register has a value.
+  @cells[@renamer.retired_register_of(name)].value else panic("a result retires with its value")
+}
+
+// Returns what the stalls so far were charged to, with the largest total first.
+pub fn Core.charges(self) -> List<Charge> {
+  claim never panics
+  claim adds_up_to(result, @stats.register_stalls, @stats.window_stalls) and is_ranked(result)
+
+  ranked(@ledger)
+}
+
+pub fn Core.charges_table(self) -> Text { format_charges(@charges()) }
+
+// Returns a holder for each reference to a register. This searches the whole window, so to look at
+// many registers, use held_registers.
+pub fn Core.holders(self, register: Int) -> List<Holder> fails NoSuchRegister {
+  claim never panics
+  claim fails == not (0 <= register < @config.registers)
+  claim if succeeds { @has_holders(Hidden(register), result) }
+
+  if not (0 <= register < @config.registers) { fail NoSuchRegister { register } }
+  @holds().filter(hold => hold.0 == register).map(hold => hold.1)
+}
+
+// Returns each register that isn't free, in order, with its holders.
+pub fn Core.held_registers(self) -> List<HeldRegister> {
+  claim never panics
+  claim every held in result { @is_shown_as(held) }
+  claim every register: Hidden {
+    result.count(held => held.register == register) == Int(@renamer.needs(register))
+  }
+
+  proof needs_are_counted(@renamer)
+  var registers = List<HeldRegister>()
+  for index, holders in take group_by_register(@holds(), @config.registers) {
+    invariant every register: Hidden {
+      registers.count(held => held.register == register)
+        == Int(register < index and @renamer.pool.count_of(register) > 0)
+    }
+
+    count = @renamer.pool.counts[index]
+    if count == 0 { continue }
+    registers.push(HeldRegister {
+      register: Hidden(index),
+      value: @cells[index].value,
+      count,
+      holders,
+    })
+  }
+
+  registers
+}
+
+pub fn Core.holders_table(self) -> Text { format_holders(@held_registers()) }
+
+// Returns every reference to any register: the core's own, the map's, and then the window's.
+fn Core.holds(self) -> List<(Hidden, Holder)> {
+  claim every register: Hidden {
+    result.count(hold => hold.0 == register) == @renamer.pool.count_of(register)
+  }
+
+  claim @lists_holds(result, @slots.size)
+  claim every hold in result { hold.0 < @config.registers } by {
+    prove result.count(other => other.0 == hold.0) > 0
+  }
+
+  var holds = map_holds(@renamer.map)
+  for position in 0..@slots.size {
+    invariant @lists_holds(holds, position)
+    invariant every register: Hidden {
+      holds.count(hold => hold.0 == register)
+        == references(@renamer.map, @renamer.window.items()[..position], register)
+    }
+
+    holds.append(@instruction_holds(position))
+  }
+
+  holds
+}
+
+fn Core.instruction_holds(self, position: Size) -> List<(Hidden, Holder)> {
+  proved require position < @slots.size
+  claim every register: Hidden {
+    result.count(hold => hold.0 == register)
+      == @renamer.window.items()[position].references(register)
+  }
+
+  claim every register: Hidden {
+    every holder: Holder {
+      result.has((register, holder))
+        == (holder is :instruction(hold) and @holds_at(position, register, hold))
+    }
+  }
+
+  Slot { id, address, .. } = @slots[position]
+  awaits_undo = position >= @live_count()
+  @renamer.window[position].holds().map(
+    ((register, role)) => (register, Holder.instruction(Hold { id, address, role, awaits_undo }))
+  )
+}
