@@ -1,6 +1,8 @@
 // The core: it renames instructions in order, runs each when its inputs are ready, and retires them
 // in order. It guesses which way each branch goes. There are always enough execution units.
+// This file has its state and its cycle, and each stage of a cycle is a part in pipeline/.
 
+part pipeline/rename, pipeline/execute, pipeline/branches, pipeline/retire
 part pipeline/recording, pipeline/refusal, pipeline/views
 part proofs/pipeline
 
@@ -218,337 +220,4 @@ fn Core.run_cycle(edit self) {
 // Returns the number of instructions in the window that aren't waiting to be undone.
 fn Core.live_count(self) -> Size {
   if @recovery is :walking(remaining) { @slots.size - remaining } else { @slots.size }
-}
-
-fn Core.retire_finished(edit self) {
-  spec can_retire = (old self).live() > 0 and (old @slots)[0].is_finished
-  claim if can_retire { @stats.retired > old @stats.retired } else { identical(self, old self) }
-
-  for step in 0..@config.width {
-    invariant if step == 0 {
-      identical(self, old self)
-    } else {
-      can_retire and @stats.retired > old @stats.retired
-    }
-
-    if @live_count() == 0 or not @slots[0].is_finished { return }
-    @retire_oldest()
-  }
-}
-
-fn Core.retire_oldest(edit self) {
-  proved require @live() > 0 and @slots[0].is_finished
-
-  slot = @slots[0]
-  history = @renamer.window[0].history
-  proof needs_are_counted(@renamer)
-  prove if history is :remap(remap) { @renamer.needs(remap.to) }
-  match @decoded[slot.address].handling {
-    :eliminate_move => increment(edit @stats.moves_eliminated)
-    :eliminate_zeroing => increment(edit @stats.zeroings_eliminated)
-    :execute | :follow_jump => {}
-  }
-
-  @slots.pop_front()
-  @renamer.retire()
-  @path = proof_only(@path[1..])
-  increment(edit @stats.retired)
-  value = if history is :remap(remap) { @cells[remap.to].value } else { none }
-  @note(slot.id, slot.address, :retired(value))
-}
-
-fn Core.finish_due(edit self) {
-  claim every item: Int { not @calendar.is_due(@calendar.cycle, item) }
-  claim keeps_oldest(old self, self)
-  claim if (old self).live() == 0 { identical(self, old self) }
-  claim terminates
-
-  // A wrong branch takes younger instructions out of the list as this goes through it.
-  spec var reached = 0
-  while @calendar.first_due() is some(item) {
-    // This is why no needed register loses its value, whatever a wrong branch frees on the way.
-    invariant keeps_values(old @cells, @cells)
-    invariant every other: Int {
-      if @calendar.is_due(@calendar.cycle, other) { other >= reached }
-    }
-
-    decreases @stats.renamed - reached
-
-    @execute(item - @stats.retired)
-    spec reached = item + 1
-  }
-}
-
-fn Core.execute(edit self, position: Size) {
-  proved require @is_next_to_finish(position)
-  claim keeps_oldest(old self, self) and @has_passed(position)
-
-  // A result never goes to a register that already has a value.
-  claim keeps_values(old @cells, @cells)
-  claim (old self).is_branch(position) or @next_map() == (old self).next_map()
-
-  entry = @renamer.window[position]
-  slot = @slots[position]
-  proof inputs_have_values(self, position)
-  prove @decoded[slot.address] == decode(@program[slot.address], @config.eliminates)
-  value = match @program[slot.address] {
-    :set(_, number) => number
-    :zero(_) => 0
-    :move(_, _) => @input(entry.left)
-    :compute(operation, _, _, right) =>
-      operation.apply(@input(entry.left), @operand(right, entry.right))
-    :branch(condition, _, right, target) => {
-      is_taken = condition.holds(@input(entry.left), @operand(right, entry.right))
-      @resolve(position, is_taken, target)
-      return
-    }
-    :jump(_) => panic("a jump is followed when it's renamed")
-  }
-
-  :remap(remap) = entry.history else panic("a result is given a register when it's renamed")
-  prove value == @cells[remap.to].promised by {
-    prove @path[position + 1].values == @path[position].after(@program[slot.address]).values
-    prove @renamer.maps[position + 1][Int(remap.name)] == remap.to
-    prove @cells[remap.to].promised == @path[position + 1].value_of(remap.name)
-  }
-
-  @cells[remap.to].value = value
-  @calendar.remove_first(proof_only(@stats.retired + position))
-  @slots[position].is_finished = true
-  @note(slot.id, slot.address, :computed(remap.to, value))
-}
-
-inline fn Core.finish_branch(edit self, position: Size) {
-  proved require @is_next_to_finish(position) and @is_branch(position)
-  proved require @path[position + 1] == @path[position].after(@program[@slots[position].address])
-  claim @has_passed(position)
-
-  @calendar.remove_first(proof_only(@stats.retired + position))
-  @slots[position].is_finished = true
-}
-
-fn Core.input(self, register: Hidden?) -> Int {
-  proved require @has_value(register)
-  claim never panics
-
-  cell = @cells[register else panic("decode asks for each name that an instruction reads")]
-  cell.value else panic("an instruction runs after its inputs are ready")
-}
-
-fn Core.operand(self, operand: Operand, register: Hidden?) -> Int {
-  proved require operand is :number(_) or @has_value(register)
-
-  if operand is :number(number) { number } else { @input(register) }
-}
-
-fn Core.resolve(edit self, position: Size, is_taken: Bool, target: Address) {
-  proved require @is_next_to_finish(position) and @is_branch(position)
-  proved require @goes(position, is_taken, target)
-  claim keeps_oldest(old self, self) and @has_passed(position)
-
-  // After a wrong branch, renaming goes on from the very map that the branch was renamed with.
-  claim @next_map()
-    == if is_taken == is_guessed_taken((old @slots)[position].address, target) {
-      (old self).next_map()
-    } else {
-      (old @renamer).maps[position]
-    }
-
-  Slot { id, address, .. } = @slots[position]
-  if is_taken == is_guessed_taken(address, target) {
-    @finish_branch(position)
-    @renamer.confirm(position)
-    @note(id, address, :confirmed)
-    return
-  }
-
-  // This may interrupt the walk for a younger branch, whose instructions are already canceled.
-  for younger in reverse position + 1..@live_count() {
-    invariant @live() == younger
-    invariant @is_next_to_finish(position) and @is_branch(position)
-    invariant @goes(position, is_taken, target) and @slots[position].address == address
-
-    // Canceling touches no value, and never reaches the oldest instruction.
-    invariant @cells == old @cells and keeps_oldest(old self, self)
-
-    @cancel(younger)
-  }
-
-  @next_address = if is_taken { target } else { address + 1 }
-  @path = proof_only(@path[..position + 1] + [@path[position].after(@program[address])])
-  @finish_branch(position)
-
-  // These steps keep the proof of the first two claims short.
-  prove keeps_oldest(old self, self)
-  prove @renamer.maps[position + 1] == (old @renamer).maps[position]
-
-  wrong_count = @slots.size - position - 1
-  if @renamer.restore(position) {
-    spec slots = @slots.items()
-    while @slots.size > position + 1 {
-      invariant position < @slots.size and @slots.items() == slots[..@slots.size]
-
-      @slots.pop_back()
-    }
-
-    prove @slots.items()[0] == slots[0]  // The branch stays, so the oldest instruction does.
-    @recovery = :restored
-    increment(edit @stats.restores)
-    @note(id, address, :restored(wrong_count))
-  } else {
-    @recovery = :walking(wrong_count)
-    increment(edit @stats.walks)
-    @note(id, address, :began_walk(wrong_count))
-  }
-}
-
-// Stops an instruction from ever running, and leaves it to be undone. The youngest has to be
-// canceled first, since it's the last in its cycle's list.
-fn Core.cancel(edit self, position: Size) {
-  proved require position == @live() - 1
-
-  @recovery = :walking(@slots.size - position)
-  increment(edit @stats.discarded)
-  slot = @slots[position]
-  @next_address = slot.address
-  @path = proof_only(@path[..position + 1])
-  if slot.is_finished { return }
-  @calendar.cancel_last(slot.finishes_at, proof_only(@stats.retired + position))
-}
-
-fn Core.walk_back(edit self, remaining: Size) {
-  proved require @recovery == :walking(remaining)
-  claim keeps_oldest(old self, self) and @live() == (old self).live()
-  claim @recovery is :idle or (@recovery is :walking(left) and 0 < left < remaining)
-
-  steps = min(remaining, @config.width)
-  for step in 0..steps { @undo_youngest(remaining - step) }
-
-  if steps == remaining { @recovery = :idle }
-  increment(edit @stats.walk_cycles)
-}
-
-fn Core.undo_youngest(edit self, remaining: Size) {
-  proved require @recovery == :walking(remaining) and remaining > 0
-
-  slot = @slots.pop_back() else panic("a walk's instructions are in the window")
-  @renamer.undo()
-  @recovery = :walking(remaining - 1)
-  @note(slot.id, slot.address, :undone)
-}
-
-fn Core.rename_next(edit self) {
-  proved require @recovery is :idle and @calendar.cycle == @stats.cycles + 1
-  claim keeps_oldest(old self, self)
-  claim (old self).is_done() or (old self).is_too_small() or @live() > 0
-
-  for step in 0..@config.width {
-    invariant keeps_oldest(old self, self)
-    invariant if step == 0 { identical(self, old self) } else { @live() > 0 }
-    invariant keeps_needed_values(old self, self)
-    invariant every register: Hidden {
-      if (old @renamer).needs(register) { @renamer.needs(register) }
-    }
-
-    if not @rename_one() { return }
-  }
-}
-
-// Returns false if the program has run out, or the instruction has to wait.
-fn Core.rename_one(edit self) -> Bool {
-  proved require @recovery is :idle and @calendar.cycle == @stats.cycles + 1
-  claim keeps_oldest(old self, self)
-  claim (old self).is_done() or (old self).is_too_small() or @live() > 0
-  claim if result { @live() > 0 }
-
-  // Overwriting a name never changes another's value, even one that shared its register.
-  claim every other: Name {
-    (@program.get(old @next_address) is some(instruction) and writes(instruction, other))
-      or @value_of(other) == (old self).value_of(other)
-  }
-
-  // A move or a zeroing needs only a place in the window. It shares a register, and never runs.
-  claim if (old self).next_shares() is some((name, register)) {
-    result and @register_of(name) == register and @slots[old @slots.size].is_finished
-  }
-
-  id = @stats.renamed
-  address = @next_address
-  if address >= @program.size { return false }
-  if @slots.size == @config.window {
-    increment(edit @stats.window_stalls)
-    increment(edit @ledger[@slots[0].address].window_stalls)
-    @note(id, address, :window_full)
-    return false
-  }
-
-  proof maps_are_needed(@renamer)
-  decoded = @decoded[address]
-  entry = @renamer.rename(decoded.request) else {
-    // With nothing to wait for, this isn't a stall. The next cycle is refused instead.
-    if @slots.is_empty() { return false }
-    increment(edit @stats.register_stalls)
-    increment(edit @ledger[@slots[0].address].register_stalls)
-    @note(id, address, :out_of_registers)
-    return false
-  }
-
-  spec maps = (old @renamer).maps
-  spec last = @slots.size
-  spec state = @path[last].after(@program[address])
-  prove is_placed(entry.history, decoded.request.effect, old @renamer)
-  proof decoding_is_right(@program[address], @config.eliminates, @path[last])
-
-  is_finished = decoded.handling != :execute
-  var finishes_at = @stats.cycles
-  if not is_finished {
-    item = @stats.retired + @slots.size
-    finishes_at = plus(max(finishes_at, inputs_ready_at(@cells, entry)), decoded.latency)
-    @calendar.add(finishes_at, item)
-    if entry.history is :remap(remap) {
-      @cells[remap.to] = Cell {
-        value: none,
-        ready_at: finishes_at,
-        writer: proof_only(item),
-        promised: proof_only(state.value_of(remap.name)),
-      }
-    }
-  }
-
-  @slots.push_back(Slot { id, address, finishes_at, is_finished })
-  increment(edit @stats.renamed)
-  @next_address = match @program[address] {
-    :jump(target) => target
-    :branch(_, _, _, target) if is_guessed_taken(address, target) => target
-    else => address + 1
-  }
-
-  // A fresh register is in no earlier map, so they all keep their values.
-  prove every position in 0..last + 1 {
-    every at in 0..name_count {
-      identical(@cells[maps[position][at]], (old @cells)[maps[position][at]])
-    }
-  }
-
-  prove holds_values(@renamer.map, state, @cells) by {
-    prove holds_values(maps[last], @path[last], @cells)
-    prove if entry.history is :remap(remap) {
-      @cells[remap.to].promised == state.value_of(remap.name)
-    }
-  }
-
-  @path = proof_only(@path + [State { ..state, address: @next_address }])
-
-  is_eliminated = decoded.handling is :eliminate_move | :eliminate_zeroing
-  @note(id, address, if is_eliminated { :eliminated(entry) } else { :renamed(entry) })
-  true
-}
-
-// Returns the cycle in which the last of an instruction's inputs has its value. That's known as
-// soon as it's renamed, since they come from older instructions.
-fn inputs_ready_at(cells: [Cell], entry: Entry) -> Size {
-  var cycle: Size = 0
-  if entry.left is some(register) { cycle = cells[register].ready_at }
-  if entry.right is some(register) { cycle = max(cycle, cells[register].ready_at) }
-  cycle
 }
