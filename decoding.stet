@@ -49,3 +49,12 @@ fn name_in(operand: Operand) -> Name? {
 
 // A branch that goes backward is probably a loop's.
 pub fn is_guessed_taken(address: Address, target: Address) -> Bool { target <= address }
+
+// Returns the address that renaming goes on from, after the instruction at this one.
+pub fn guess_next_address(instruction: Instruction, address: Address) -> Address {
+  match instruction {
+    :jump(target) => target
+    :branch(_, _, _, target) if is_guessed_taken(address, target) => target
+    else => address + 1
+  }
+}

@@ -12,13 +12,13 @@ import ./charges {
 }
 import ./config { Config }
 import ./counter { counter_is_full, increment, plus }
-import ./decoding { Decoded, decode, is_guessed_taken }
+import ./decoding { Decoded, decode, guess_next_address, is_guessed_taken }
 import ./events { Action, Event, renamed_in }
 import ./holders {
   HeldRegister, Hold, Holder, NoSuchRegister, format_holders, group_by_register, map_holds,
 }
 import ./isa { Address, Instruction, Name, Operand, name_count }
-import ./meaning { State, ends_after, state_after }
+import ./meaning { State, Values, ends_after, state_after }
 import ./pool { Hidden }
 import ./renaming {
   Effect, Entry, History, RegisterMap, Renamer, Request, full_idle_core_is_small, maps_are_needed,

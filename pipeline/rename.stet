@@ -41,72 +41,72 @@ fn Core.rename_one(edit self) -> Bool {
   address = @next_address
   if address >= @program.size { return false }
   if @slots.size == @config.window {
-    increment(edit @stats.window_stalls)
-    increment(edit @ledger[@slots[0].address].window_stalls)
-    @note(id, address, :window_full)
+    @stall_for_window()
     return false
   }
 
-  proof maps_are_needed(@renamer)
   decoded = @decoded[address]
   entry = @renamer.rename(decoded.request) else {
     // With nothing to wait for, this isn't a stall. The next cycle is refused instead.
-    if @slots.is_empty() { return false }
-    increment(edit @stats.register_stalls)
-    increment(edit @ledger[@slots[0].address].register_stalls)
-    @note(id, address, :out_of_registers)
+    if not @slots.is_empty() { @stall_for_register() }
     return false
   }
 
-  spec maps = (old @renamer).maps
-  spec last = @slots.size
-  spec state = @path[last].after(@program[address])
-  prove is_placed(entry.history, decoded.request.effect, old @renamer)
-  proof decoding_is_right(@program[address], @config.eliminates, @path[last])
-
+  spec state = @path[@slots.size].after(@program[address])
   is_finished = decoded.handling != :execute
   var finishes_at = @stats.cycles
   if not is_finished {
     item = @stats.retired + @slots.size
     finishes_at = plus(max(finishes_at, inputs_ready_at(@cells, entry)), decoded.latency)
-    @calendar.add(finishes_at, item)
-    if entry.history is :remap(remap) {
-      @cells[remap.to] = Cell {
-        value: none,
-        ready_at: finishes_at,
-        writer: proof_only(item),
-        promised: proof_only(state.value_of(remap.name)),
-      }
-    }
+    schedule(edit @calendar, edit @cells, entry, item, finishes_at, proof_only(state.values))
   }
 
   @slots.push_back(Slot { id, address, finishes_at, is_finished })
   increment(edit @stats.renamed)
-  @next_address = match @program[address] {
-    :jump(target) => target
-    :branch(_, _, _, target) if is_guessed_taken(address, target) => target
-    else => address + 1
-  }
-
-  // A fresh register is in no earlier map, so they all keep their values.
-  prove every position in 0..last + 1 {
-    every at in 0..name_count {
-      identical(@cells[maps[position][at]], (old @cells)[maps[position][at]])
-    }
-  }
-
-  prove holds_values(@renamer.map, state, @cells) by {
-    prove holds_values(maps[last], @path[last], @cells)
-    prove if entry.history is :remap(remap) {
-      @cells[remap.to].promised == state.value_of(remap.name)
-    }
-  }
-
+  @next_address = guess_next_address(@program[address], address)
   @path = proof_only(@path + [State { ..state, address: @next_address }])
+  proof renaming_keeps_values(old self, entry.history, @renamer.map, @cells)
 
   is_eliminated = decoded.handling is :eliminate_move | :eliminate_zeroing
   @note(id, address, if is_eliminated { :eliminated(entry) } else { :renamed(entry) })
   true
+}
+
+// Either kind of stall is charged to the oldest instruction, since the core is waiting for that.
+inline fn Core.stall_for_window(edit self) {
+  proved require @live() > 0
+
+  increment(edit @stats.window_stalls)
+  increment(edit @ledger[@slots[0].address].window_stalls)
+  @note(@stats.renamed, @next_address, :window_full)
+}
+
+inline fn Core.stall_for_register(edit self) {
+  proved require @live() > 0
+
+  increment(edit @stats.register_stalls)
+  increment(edit @ledger[@slots[0].address].register_stalls)
+  @note(@stats.renamed, @next_address, :out_of_registers)
+}
+
+// Makes an instruction due in a cycle, and leaves its result's register with no value until then.
+// The values are those that the names have once the instruction has run.
+inline fn schedule(
+  edit calendar: Calendar,
+  edit cells: List<Cell>,
+  entry: Entry,
+  item: Size,
+  cycle: Size,
+  values: ProofOnly<Values>,
+) {
+  calendar.add(cycle, item)
+  :remap(remap) = entry.history else return
+  cells[remap.to] = Cell {
+    value: none,
+    ready_at: cycle,
+    writer: proof_only(item),
+    promised: proof_only(values.all[Int(remap.name)]),
+  }
 }
 
 // Returns the cycle in which the last of an instruction's inputs has its value. That's known as

@@ -264,6 +264,42 @@ proof fn decoding_is_right(instruction: Instruction, eliminates: Bool, state: St
   claim if decoded.request.effect is :write(name, :zero) { next.value_of(name) == 0 }
 }
 
+// Renaming the next instruction changes no cell but a fresh register's, which is in no earlier map.
+// So those maps keep their values, and the new map has the values that the instruction leaves.
+proof fn renaming_keeps_values(before: Core, history: History, map: RegisterMap, cells: [Cell]) {
+  require before.recovery is :idle and before.next_address < before.program.size
+
+  spec maps = before.renamer.maps
+  spec last = before.slots.size
+  spec instruction = before.program[before.next_address]
+  spec effect = before.decoded[before.next_address].request.effect
+  spec state = before.path[last].after(instruction)
+
+  require is_placed(history, effect, before.renamer) and history.links(before.renamer.map, map)
+  require cells.size == before.cells.size
+  require if effect is :write(name, :fresh) and history is :remap(remap) {
+    remap.to < cells.size
+      and cells[remap.to].promised == state.value_of(name)
+      and every register in 0..cells.size {
+        register == remap.to or identical(cells[register], before.cells[register])
+      }
+  } else {
+    identical(cells, before.cells[..])
+  }
+
+  claim every position in 0..last + 1 {
+    every at in 0..name_count {
+      identical(cells[maps[position][at]], before.cells[maps[position][at]])
+    }
+  }
+
+  claim holds_values(map, state, cells)
+
+  maps_are_needed(before.renamer)
+  decoding_is_right(instruction, before.config.eliminates, before.path[last])
+  prove holds_values(maps[last], before.path[last], cells)
+}
+
 // No instruction is due more than a division's time after it could start.
 spec fn is_prompt(cells: [Cell], slots: [Slot], live: Int, renamer: Renamer, cycle: Int) -> Bool {
   live <= slots.size and live <= renamer.window.size and every position in 0..live {
