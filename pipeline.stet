@@ -115,7 +115,7 @@ pub type Core {
     finish_due,
     execute,
     resolve,
-    cancel,
+    recover,
     rename_next,
     rename_one,
   ] { @next_map() == (old self).next_map() }

@@ -16,32 +16,35 @@ fn Core.resolve(edit self, position: Size, is_taken: Bool, target: Address) {
     }
 
   Slot { id, address, .. } = @slots[position]
-  if is_taken == is_guessed_taken(address, target) {
-    @finish_branch(position)
-    @renamer.confirm(position)
-    @note(id, address, :confirmed)
+  if is_taken != is_guessed_taken(address, target) {
+    @recover(position, if is_taken { target } else { address + 1 })
     return
   }
 
+  @calendar.remove_first(proof_only(@stats.retired + position))
+  @slots[position].is_finished = true
+  @renamer.confirm(position)
+  @note(id, address, :confirmed)
+}
+
+// Finishes a wrong branch, and throws away all that's after it. Its checkpoint brings the map back
+// at once, or else a walk begins.
+fn Core.recover(edit self, position: Size, right_address: Address) {
+  proved require @is_next_to_finish(position) and @is_branch(position)
+  proved require right_address == @path[position].after(@program[@slots[position].address]).address
+  claim keeps_oldest(old self, self) and @has_passed(position)
+  claim @next_map() == (old @renamer).maps[position]
+
   // This may interrupt the walk for a younger branch, whose instructions are already canceled.
-  for younger in reverse position + 1..@live_count() {
-    invariant @live() == younger
-    invariant @is_next_to_finish(position) and @is_branch(position)
-    invariant @goes(position, is_taken, target) and @slots[position].address == address
+  end = @live_count()
+  cancel_after(edit @calendar, @slots, position, end, proof_only(@stats.retired))
+  @stats.discarded = plus(@stats.discarded, end - position - 1)
 
-    // Canceling touches no value, and never reaches the oldest instruction.
-    invariant @cells == old @cells and keeps_oldest(old self, self)
-
-    @cancel(younger)
-  }
-
-  @next_address = if is_taken { target } else { address + 1 }
+  Slot { id, address, .. } = @slots[position]
+  @calendar.remove_first(proof_only(@stats.retired + position))
+  @slots[position].is_finished = true
+  @next_address = right_address
   @path = proof_only(@path[..position + 1] + [@path[position].after(@program[address])])
-  @finish_branch(position)
-
-  // These steps keep the proof of the first two claims short.
-  prove keeps_oldest(old self, self)
-  prove @renamer.maps[position + 1] == (old @renamer).maps[position]
 
   wrong_count = @slots.size - position - 1
   if @renamer.restore(position) {
@@ -63,27 +66,27 @@ fn Core.resolve(edit self, position: Size, is_taken: Bool, target: Address) {
   }
 }
 
-inline fn Core.finish_branch(edit self, position: Size) {
-  proved require @is_next_to_finish(position) and @is_branch(position)
-  proved require @path[position + 1] == @path[position].after(@program[@slots[position].address])
-  claim @has_passed(position)
+// Stops the instructions after a position, and before `end`, from ever running. The youngest has to
+// be canceled first, since it's the last in its cycle's list.
+fn cancel_after(
+  edit calendar: Calendar,
+  slots: Deque<Slot>,
+  position: Size,
+  end: Size,
+  retired: ProofOnly<Size>,
+) {
+  proved require position < end and retired + end <= Size.largest()
+  proved require lists_unfinished(calendar, slots.items(), end, retired)
+  claim is_cut_off_at(old calendar, calendar, retired + position + 1)
 
-  @calendar.remove_first(proof_only(@stats.retired + position))
-  @slots[position].is_finished = true
-}
+  for younger in reverse position + 1..end {
+    invariant is_cut_off_at(old calendar, calendar, retired + younger)
 
-// Stops an instruction from ever running, and leaves it to be undone. The youngest has to be
-// canceled first, since it's the last in its cycle's list.
-fn Core.cancel(edit self, position: Size) {
-  proved require position == @live() - 1
-
-  @recovery = :walking(@slots.size - position)
-  increment(edit @stats.discarded)
-  slot = @slots[position]
-  @next_address = slot.address
-  @path = proof_only(@path[..position + 1])
-  if slot.is_finished { return }
-  @calendar.cancel_last(slot.finishes_at, proof_only(@stats.retired + position))
+    slot = slots[younger]
+    if not slot.is_finished {
+      calendar.cancel_last(slot.finishes_at, proof_only(retired + younger))
+    }
+  }
 }
 
 fn Core.walk_back(edit self, remaining: Size) {

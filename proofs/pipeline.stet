@@ -67,6 +67,15 @@ spec fn lists_unfinished(calendar: Calendar, slots: [Slot], live: Int, retired: 
     }
 }
 
+// Whether a calendar has lost every item from this one on, and nothing else.
+spec fn is_cut_off_at(before: Calendar, after: Calendar, first_lost: Int) -> Bool {
+  after.cycle == before.cycle and every cycle: Int {
+    every item: Int {
+      after.is_due(cycle, item) == (before.is_due(cycle, item) and item < first_lost)
+    }
+  }
+}
+
 spec fn Core.is_branch(self, position: Int) -> Bool {
   0 <= position < @live() and @program[@slots[position].address] is :branch(_, _, _, _)
 }
