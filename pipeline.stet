@@ -104,13 +104,16 @@ pub type Core {
 
   // A register that's needed never loses its value. A whole cycle may free one and then reuse it,
   // so this is about each action in a cycle.
-  claim every method except [run, step, run_cycle] { keeps_needed_values(old self, self) }
+  claim every method except [run, step, record_cycle, run_cycle] {
+    keeps_needed_values(old self, self)
+  }
 
   // Only renaming and a wrong branch change the map that renaming will go on from, so a walk ends
   // with the one that resolve chose.
   claim every method except [
     run,
     step,
+    record_cycle,
     run_cycle,
     finish_due,
     execute,
@@ -120,13 +123,15 @@ pub type Core {
     rename_one,
   ] { @next_map() == (old self).next_map() }
 
-  // While step is recording, each instruction that's renamed has an event.
-  claim every method except [step, note] {
+  // While a cycle is being recorded, each instruction that's renamed has an event.
+  claim every method except [step, record_cycle, note] {
     @renamed_unrecorded() == (old self).renamed_unrecorded()
   }
 
   claim every method { @program == old @program and @config == old @config }
-  claim every method except [step] { (@recording is none) == (old @recording is none) }
+  claim every method except [step, record_cycle] {
+    (@recording is none) == (old @recording is none)
+  }
 
 // Returns a core that's about to run the program, with zero in every name.
 pub fn Core.new(take program: List<Instruction>, config: Config = Config {}) -> Core {
@@ -190,10 +195,9 @@ pub fn Core.step(edit self) -> List<Event> fails TooFewRegisters {
   claim if fails refusal { identical(self, old self) and @is_explained_by(refusal) }
   claim if succeeds { renamed_in(result) == @stats.renamed - old @stats.renamed }
 
+  if @is_done() { return [] }
   if @is_too_small() { fail @refusal() }
-  @recording = Recording { free_count: @renamer.pool.free.size }
-  @run(1)
-  (@recording.take() else panic("only step ends a recording")).events
+  @record_cycle()
 }
 
 // The stages run last to first, so that an instruction passes through at most one in a cycle.

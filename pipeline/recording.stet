@@ -5,7 +5,16 @@ part of pipeline
 // The events of the current cycle, and the number of registers that were free after the last.
 type Recording { events: List<Event> = [], free_count: Size }
 
-// Records an action that has just been taken, if step was called.
+// Runs one cycle, and returns what happened in it.
+fn Core.record_cycle(edit self) -> List<Event> {
+  claim renamed_in(result) == @stats.renamed - old @stats.renamed
+
+  @recording = Recording { free_count: @renamer.pool.free.size }
+  @run_cycle()
+  (@recording.take() else panic("only record_cycle ends a recording")).events
+}
+
+// Records an action that has just been taken, if this cycle is being recorded.
 inline fn Core.note(edit self, id: Size, address: Address, action: Action) {
   claim @recording is none
     or @renamed_unrecorded()
