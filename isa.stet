@@ -14,6 +14,9 @@ pub table Operation | latency: Size {
   xor               | 1
 }
 
+// No instruction takes longer to run than a division.
+pub const longest_latency = Operation.div.latency
+
 pub type Condition = beq | bne | blt | bge
 
 pub type Operand = register(Name) | number(Int)

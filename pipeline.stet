@@ -17,7 +17,7 @@ import ./events { Action, Event, renamed_in }
 import ./holders {
   HeldRegister, Hold, Holder, NoSuchRegister, format_holders, group_by_register, map_holds,
 }
-import ./isa { Address, Instruction, Name, Operand, name_count }
+import ./isa { Address, Instruction, Name, Operand, longest_latency, name_count }
 import ./meaning { State, Values, ends_after, state_after }
 import ./pool { Hidden }
 import ./renaming {
@@ -162,8 +162,9 @@ pub fn Core.run(edit self, cycles: Size) fails TooFewRegisters {
   claim never panics except [counter_is_full]
   claim terminates
 
-  // No stall lasts forever. At worst, a whole window is undone and then a division has to run.
-  claim if succeeds and cycles >= @config.window + 15 {
+  // No stall lasts forever. At worst, a whole window is undone, and then a division makes the whole
+  // trip from being renamed to retiring.
+  claim if succeeds and cycles >= @config.window + longest_trip {
     @is_done() or @stats.retired > old @stats.retired
   }
 
@@ -176,7 +177,7 @@ pub fn Core.run(edit self, cycles: Size) fails TooFewRegisters {
     invariant @stats.retired >= old @stats.retired
     invariant @is_done()
       or @stats.retired > old @stats.retired
-      or @wait() <= @config.window + 15 - passed
+      or @wait() <= @config.window + longest_trip - passed
 
     if @is_done() { return }
     if @is_too_small() { fail @refusal() }

@@ -315,27 +315,39 @@ spec fn is_prompt(cells: [Cell], slots: [Slot], live: Int, renamer: Renamer, cyc
     entry = renamer.window.items()[position]
     slots[position].is_finished
       or slots[position].finishes_at
-        <= max(cycle, max(ready_at(cells, entry.left), ready_at(cells, entry.right))) + 12
+        <= max(cycle, max(ready_at(cells, entry.left), ready_at(cells, entry.right)))
+          + longest_latency
   }
 }
 
+// The most cycles until the oldest instruction has left the window. Its inputs are ready, so that's
+// the calendar's own cycle, the latency that is_prompt allows after it, and a cycle to retire.
+const longest_stay = 1 + longest_latency + 1
+
+// If the window is empty, it takes one more cycle to rename an instruction first.
+const longest_trip = 1 + longest_stay
+
+// README.md promises this number, so a slower operation mustn't raise it unnoticed.
+claim longest_trip == 15
+
 // The most cycles that can pass before an instruction retires. Each cycle lowers it until one does.
+// A recovery has to end before the trip starts, and a walk undoes at least one instruction a cycle.
 spec fn Core.wait(self) -> Int {
   if @live() > 0 {
     return if @slots[0].is_finished { 1 } else { @slots[0].finishes_at - @calendar.cycle + 2 }
   }
 
   match @recovery {
-    :idle => 15
-    :restored => 16
-    :walking(remaining) => 15 + max(remaining, 1)
+    :idle => longest_trip
+    :restored => 1 + longest_trip
+    :walking(remaining) => max(remaining, 1) + longest_trip
   }
 }
 
 // The oldest instruction's inputs all have their values, so it has only its own latency to wait.
 proof fn wait_is_short(core: Core) {
-  claim 1 <= core.wait() <= core.config.window + 15
-  claim if core.live() > 0 { core.wait() <= 14 }
+  claim 1 <= core.wait() <= core.config.window + longest_trip
+  claim if core.live() > 0 { core.wait() <= longest_stay }
 }
 
 spec fn keeps_oldest(before: Core, after: Core) -> Bool {
