@@ -17,6 +17,9 @@ pub data Hold {
 // The permanent holder is the core itself, which keeps p0 from ever being free.
 pub type Holder = permanent | name(Name) | instruction(Hold)
 
+// One place that refers to a register.
+pub data Reference { register: Hidden, holder: Holder }
+
 // A register that isn't free. Its value is none if that's yet to be computed.
 pub data HeldRegister { register: Hidden, value: Int?, count: Int, holders: List<Holder> }
 
@@ -27,36 +30,37 @@ pub NoSuchRegister is Shown {
 }
 
 // Returns the references that no instruction holds: the permanent one, and then the map's.
-pub fn map_holds(map: RegisterMap) -> List<(Hidden, Holder)> {
+pub fn references_in_map(map: RegisterMap) -> List<Reference> {
   claim every register: Hidden {
-    result.count(hold => hold.0 == register)
+    result.count(reference => reference.register == register)
       == Int(register == zero_register) + occurrences(map, register)
   }
 
-  var holds: List<(Hidden, Holder)> = [(zero_register, :permanent)]
-  for name in Name.all { holds.push((map[Int(name)], :name(name))) }
-  holds
+  var references: List<Reference> = [Reference { register: zero_register, holder: :permanent }]
+  for name in Name.all {
+    references.push(Reference { register: map[Int(name)], holder: :name(name) })
+  }
+
+  references
 }
 
 // Returns the holders of each of this many registers, in the order that they're given.
-pub fn group_by_register(
-  holds: [(Hidden, Holder)],
-  registers: RegisterCount,
-) -> List<List<Holder>> {
-  proved require every hold in holds { hold.0 < registers }
-  claim result.size == registers and is_grouping(result, holds)
+pub fn group_by_register(references: [Reference], registers: RegisterCount) -> List<List<Holder>> {
+  proved require every reference in references { reference.register < registers }
+  claim result.size == registers and is_grouping(result, references)
 
   var groups = List.filled(registers, List<Holder>())
-  for (register, holder) in holds { groups[register].push(holder) }
+  for reference in references { groups[reference.register].push(reference.holder) }
   groups
 }
 
-spec fn is_grouping(groups: [List<Holder>], holds: [(Hidden, Holder)]) -> Bool {
+spec fn is_grouping(groups: [List<Holder>], references: [Reference]) -> Bool {
   every register: Hidden {
     if register < groups.size {
-      groups[register].size == holds.count(hold => hold.0 == register) and every holder: Holder {
-        groups[register].has(holder) == holds.has((register, holder))
-      }
+      groups[register].size == references.count(reference => reference.register == register)
+        and every holder: Holder {
+          groups[register].has(holder) == references.has(Reference { register, holder })
+        }
     }
   }
 }

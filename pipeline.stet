@@ -15,14 +15,15 @@ import ./counter { counter_is_full, increment, plus }
 import ./decoding { Decoded, decode, guess_next_address, is_guessed_taken }
 import ./events { Action, Event, renamed_in }
 import ./holders {
-  HeldRegister, Hold, Holder, NoSuchRegister, format_holders, group_by_register, map_holds,
+  HeldRegister, Hold, Holder, NoSuchRegister, Reference, format_holders, group_by_register,
+  references_in_map,
 }
 import ./isa { Address, Instruction, Name, Operand, longest_latency, name_count }
 import ./meaning { State, Values, ends_after, state_after }
 import ./pool { Hidden }
 import ./renaming {
   Effect, Entry, History, RegisterMap, Renamer, Request, full_idle_core_is_small, maps_are_needed,
-  needs_are_counted, references,
+  needs_are_counted, reference_count,
 }
 import ./sizing { TooFewRegisters, enough_registers, is_written, writes, written_names }
 import ./stats { Stats }

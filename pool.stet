@@ -65,7 +65,7 @@ pub fn Pool.allocate(edit self) -> Hidden? {
 }
 
 // Adds a reference to a register that's in use.
-pub fn Pool.hold(edit self, register: Hidden) {
+pub fn Pool.raise_count(edit self, register: Hidden) {
   proved require @count_of(register) > 0
   claim never panics except [counter_is_full]
   claim @counts.size == old @counts.size

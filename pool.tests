@@ -8,7 +8,7 @@ test "every register but the zero register can be allocated once" {
 test "a shared register is freed by its last release, and waits its turn" {
   var pool = Pool(10, 1)
   expect pool.allocate() == 1
-  pool.hold(1)
+  pool.raise_count(1)
   pool.release(1)
   expect pool.counts[1] == 1 and not pool.free.has(1)
   pool.release(1)

@@ -30,29 +30,29 @@ pub data Entry { left: Hidden?, right: Hidden?, history: History = :nothing }
 // The ways in which an instruction can refer to a register.
 pub type Role = first_input | second_input | result | displaced | checkpoint(Name)
 
-// Returns each reference that an instruction holds, in the order of Role's cases.
+// Returns each register that an instruction refers to, with its role, in the order of Role's cases.
 pub fn Entry.holds(self) -> List<(Hidden, Role)> {
   claim every register: Hidden {
-    result.count(hold => hold.0 == register) == @references(register)
+    result.count(((other, _)) => other == register) == @references(register)
   }
 
   claim every register: Hidden {
     every role: Role { result.has((register, role)) == @refers_to(register, role) }
   }
 
-  var holds = List<(Hidden, Role)>()
-  if @left is some(register) { holds.push((register, :first_input)) }
-  if @right is some(register) { holds.push((register, :second_input)) }
+  var roles = List<(Hidden, Role)>()
+  if @left is some(register) { roles.push((register, :first_input)) }
+  if @right is some(register) { roles.push((register, :second_input)) }
   match @history {
     :remap(remap) => {
-      holds.push((remap.to, :result))
-      holds.push((remap.from, :displaced))
+      roles.push((remap.to, :result))
+      roles.push((remap.from, :displaced))
     }
-    :checkpoint(saved) => for name in Name.all { holds.push((saved[Int(name)], :checkpoint(name))) }
+    :checkpoint(saved) => for name in Name.all { roles.push((saved[Int(name)], :checkpoint(name))) }
     :nothing => {}
   }
 
-  holds
+  roles
 }
 
 // The oldest instruction is at position 0 of the window.
@@ -67,7 +67,7 @@ pub type Renamer {
 }
   // Every count is exact.
   claim every register: Hidden {
-    @pool.count_of(register) == references(@map, @window.items(), register)
+    @pool.count_of(register) == reference_count(@map, @window.items(), register)
   }
 
   claim @checkpoints_in_use == @window.items().count(entry => entry.history is :checkpoint(_))
@@ -184,19 +184,19 @@ pub fn Renamer.rename(edit self, request: Request) -> Entry? {
 
       // The map's reference to the old register passes to the entry.
       entry.history = :remap(Remap { name, from: @map[Int(name)], to })
-      @pool.hold(to)
+      @pool.raise_count(to)
       @map[Int(name)] = to
     }
     :branch => if @checkpoints_in_use < @checkpoint_limit {
       entry.history = :checkpoint(@map)
-      hold_map(edit @pool, @map)
+      raise_counts(edit @pool, @map)
       @checkpoints_in_use += 1
     }
     :nothing => {}
   }
 
-  if entry.left is some(register) { @pool.hold(register) }
-  if entry.right is some(register) { @pool.hold(register) }
+  if entry.left is some(register) { @pool.raise_count(register) }
+  if entry.right is some(register) { @pool.raise_count(register) }
   @window.push_back(entry)
   @maps = proof_only(@maps + [@map])
   entry
@@ -249,7 +249,7 @@ pub fn Renamer.restore(edit self, position: Size) -> Bool {
     invariant position < @window.size and @window.items() == (old @window).items()[..@window.size]
     invariant @checkpoints_in_use == @window.items().count(entry => entry.history is :checkpoint(_))
     invariant every register: Hidden {
-      @pool.count_of(register) == references(@map, @window.items(), register)
+      @pool.count_of(register) == reference_count(@map, @window.items(), register)
     }
 
     release_entry(edit @pool, edit @checkpoints_in_use, @window[@window.size - 1])
@@ -277,7 +277,7 @@ pub fn Renamer.undo(edit self) {
 
   entry = @window[@window.size - 1]
   if entry.history is :remap(remap) {
-    @pool.hold(remap.from)
+    @pool.raise_count(remap.from)
     @pool.release(@map[Int(remap.name)])
     @map[Int(remap.name)] = remap.from
   }
@@ -311,7 +311,7 @@ fn place(edit pool: Pool, map: RegisterMap, placement: Placement) -> Hidden? {
     :zero => zero_register
   }
 
-  pool.hold(register)
+  pool.raise_count(register)
   register
 }
 
@@ -338,7 +338,7 @@ fn release_entry(edit pool: Pool, edit checkpoints_in_use: Size, entry: Entry) {
   }
 }
 
-fn hold_map(edit pool: Pool, map: RegisterMap) {
+fn raise_counts(edit pool: Pool, map: RegisterMap) {
   proved require every register in map { pool.count_of(register) > 0 }
   claim every other: Hidden {
     pool.count_of(other) == (old pool).count_of(other) + occurrences(map, other)
@@ -349,7 +349,7 @@ fn hold_map(edit pool: Pool, map: RegisterMap) {
       pool.count_of(other) == (old pool).count_of(other) + occurrences(map[..index], other)
     }
 
-    pool.hold(register)
+    pool.raise_count(register)
   }
 }
 
@@ -371,7 +371,7 @@ fn release_map(edit pool: Pool, map: RegisterMap) {
 // The claims above are written in terms of these definitions, which are never compiled.
 
 // The number of places that refer to a register. The core itself refers to the zero register.
-pub spec fn references(map: RegisterMap, window: [Entry], register: Hidden) -> Int {
+pub spec fn reference_count(map: RegisterMap, window: [Entry], register: Hidden) -> Int {
   Int(register == zero_register)
     + occurrences(map, register)
     + window.sum(entry => entry.references(register))

@@ -45,7 +45,9 @@ pub fn Core.holders(self, register: Int) -> List<Holder> fails NoSuchRegister {
   claim if succeeds { @has_holders(Hidden(register), result) }
 
   if not (0 <= register < @config.registers) { fail NoSuchRegister { register } }
-  @holds().filter(hold => hold.0 == register).map(hold => hold.1)
+  @all_references()
+    .filter(reference => reference.register == register)
+    .map(reference => reference.holder)
 }
 
 // Returns each register that isn't free, in order, with its holders.
@@ -58,7 +60,7 @@ pub fn Core.held_registers(self) -> List<HeldRegister> {
 
   proof needs_are_counted(@renamer)
   var registers = List<HeldRegister>()
-  for index, holders in take group_by_register(@holds(), @config.registers) {
+  for index, holders in take group_by_register(@all_references(), @config.registers) {
     invariant every register: Hidden {
       registers.count(held => held.register == register)
         == Int(register < index and @renamer.pool.count_of(register) > 0)
@@ -80,47 +82,48 @@ pub fn Core.held_registers(self) -> List<HeldRegister> {
 pub fn Core.holders_table(self) -> Text { format_holders(@held_registers()) }
 
 // Returns every reference to any register: the core's own, the map's, and then the window's.
-fn Core.holds(self) -> List<(Hidden, Holder)> {
+fn Core.all_references(self) -> List<Reference> {
   claim every register: Hidden {
-    result.count(hold => hold.0 == register) == @renamer.pool.count_of(register)
+    result.count(reference => reference.register == register) == @renamer.pool.count_of(register)
   }
 
-  claim @lists_holds(result, @slots.size)
-  claim every hold in result { hold.0 < @config.registers } by {
-    prove result.count(other => other.0 == hold.0) > 0
+  claim @lists_references(result, @slots.size)
+  claim every reference in result { reference.register < @config.registers } by {
+    prove result.count(other => other.register == reference.register) > 0
   }
 
-  var holds = map_holds(@renamer.map)
+  var references = references_in_map(@renamer.map)
   for position in 0..@slots.size {
-    invariant @lists_holds(holds, position)
+    invariant @lists_references(references, position)
     invariant every register: Hidden {
-      holds.count(hold => hold.0 == register)
-        == references(@renamer.map, @renamer.window.items()[..position], register)
+      references.count(reference => reference.register == register)
+        == reference_count(@renamer.map, @renamer.window.items()[..position], register)
     }
 
-    holds.append(@instruction_holds(position))
+    references.append(@references_at(position))
   }
 
-  holds
+  references
 }
 
-fn Core.instruction_holds(self, position: Size) -> List<(Hidden, Holder)> {
+fn Core.references_at(self, position: Size) -> List<Reference> {
   proved require position < @slots.size
   claim every register: Hidden {
-    result.count(hold => hold.0 == register)
+    result.count(reference => reference.register == register)
       == @renamer.window.items()[position].references(register)
   }
 
   claim every register: Hidden {
     every holder: Holder {
-      result.has((register, holder))
-        == (holder is :instruction(hold) and @holds_at(position, register, hold))
+      result.has(Reference { register, holder })
+        == (holder is :instruction(hold) and @has_hold_at(position, register, hold))
     }
   }
 
   Slot { id, address, .. } = @slots[position]
   awaits_undo = position >= @live_count()
-  @renamer.window[position].holds().map(
-    ((register, role)) => (register, Holder.instruction(Hold { id, address, role, awaits_undo }))
-  )
+  @renamer.window[position].holds().map(((register, role)) => Reference {
+    register,
+    holder: :instruction(Hold { id, address, role, awaits_undo }),
+  })
 }
