@@ -5,7 +5,7 @@ import ./events { Action, Event, renamed_in }
 import ./isa { Address, Instruction, Operand }
 import ./pool { Hidden }
 import ./renaming { Entry }
-import ./window { Window }
+import ./window_replay { WindowReplay }
 
 // How an instruction left the window. It's dropped by a checkpoint, or undone by a walk.
 pub type Exit = retired | dropped | undone
@@ -30,7 +30,7 @@ pub data Row {
 pub fn rows_of(program: [Instruction], events: [Event]) -> List<Row> {
   claim result.size == renamed_in(events)
 
-  var rows = List<Row>(), window = Window()
+  var rows = List<Row>(), replay = WindowReplay()
   for event in events {
     instruction = program[event.address]
     if event.action is :renamed(entry) | :eliminated(entry) {
@@ -45,7 +45,7 @@ pub fn rows_of(program: [Instruction], events: [Event]) -> List<Row> {
     }
 
     if is_finish(event.action, instruction) { rows[event.id].finished_at = event.cycle }
-    for id in window.follow(event) {
+    for id in replay.follow(event) {
       rows[id].departure = Departure { cycle: event.cycle, exit: exit_of(event.action) }
     }
   }

@@ -5,7 +5,7 @@ import ./events { Event }
 import ./isa { Address, Instruction, name_count }
 import ./pool { Hidden, zero_register }
 import ./renaming { Entry, RegisterMap }
-import ./window { Window }
+import ./window_replay { WindowReplay }
 
 pub data Life {
   register: Hidden,
@@ -36,7 +36,7 @@ type Replay {
   lives: List<Life> = [],
   open: Map<Hidden, Open> = Map(),
   map: RegisterMap = [zero_register; name_count],
-  window: Window = Window(),
+  window_replay: WindowReplay = WindowReplay(),
   // What each instruction refers to, by number.
   entries: List<Entry> = [],
 }
@@ -76,7 +76,7 @@ fn Replay.follow_action(edit self, event: Event) {
 
 // References are dropped before any are added, so a count can't peak in the middle of an event.
 fn Replay.follow_counts(edit self, event: Event) {
-  for id in @window.follow(event) { @count_entry(@entries[id], -1) }
+  for id in @window_replay.follow(event) { @count_entry(@entries[id], -1) }
 
   // A branch gives up its checkpoint when it runs.
   if event.action is :confirmed | :restored(_)

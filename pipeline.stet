@@ -67,25 +67,25 @@ pub type Core {
   claim @cells.size == @config.registers and @renamer.pool.counts.size == @config.registers
   claim @renamer.checkpoint_limit == @config.checkpoints
   claim @slots.size == @renamer.window.size and @slots.size <= @config.window
-  claim 0 <= @live() and @stats.retired + @slots.size <= @stats.renamed
+  claim 0 <= @uncanceled() and @stats.retired + @slots.size <= @stats.renamed
 
   // The window has the right registers for each instruction, and the calendar has its cycle.
   claim is_decoding(@decoded, @program, @config.eliminates)
-  claim has_right_entries(@slots.items(), @live(), @renamer, @decoded)
-  claim lists_unfinished(@calendar, @slots.items(), @live(), @stats.retired)
+  claim has_right_entries(@slots.items(), @uncanceled(), @renamer, @decoded)
+  claim lists_unfinished(@calendar, @slots.items(), @uncanceled(), @stats.retired)
 
   // A register with no value is waiting for one instruction, which finishes before any reader does.
   claim @cells[0].value == 0
-  claim has_writers(@cells, @slots.items(), @live(), @renamer, @stats.retired)
-  claim is_scheduled(@cells, @slots.items(), @live(), @renamer, @stats.retired)
+  claim has_writers(@cells, @slots.items(), @uncanceled(), @renamer, @stats.retired)
+  claim is_scheduled(@cells, @slots.items(), @uncanceled(), @renamer, @stats.retired)
 
   // Nothing is due later than it has to be, which is why a stall ends.
-  claim is_prompt(@cells, @slots.items(), @live(), @renamer, @calendar.cycle)
+  claim is_prompt(@cells, @slots.items(), @uncanceled(), @renamer, @calendar.cycle)
   claim every cell in @cells { cell.value is none or cell.ready_at <= @calendar.cycle }
 
   // What has retired is just what the program would have done, one instruction at a time. The rest
   // goes on from there, except that a branch that's still to run may have been guessed wrong.
-  claim @path.size == @live() + 1 and @path[@live()].address == @next_address
+  claim @path.size == @uncanceled() + 1 and @path[@uncanceled()].address == @next_address
   claim @path[0] == state_after(@program, @stats.retired)
   claim @stats.retired == 0 or state_after(@program, @stats.retired - 1).address < @program.size
   claim follows_program(@path, @slots.items(), @program)
@@ -224,6 +224,6 @@ fn Core.run_cycle(edit self) {
 }
 
 // Returns the number of instructions in the window that aren't waiting to be undone.
-fn Core.live_count(self) -> Size {
+fn Core.uncanceled_count(self) -> Size {
   if @recovery is :walking(remaining) { @slots.size - remaining } else { @slots.size }
 }

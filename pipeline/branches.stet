@@ -36,7 +36,7 @@ fn Core.recover(edit self, position: Size, right_address: Address) {
   claim @next_map() == (old @renamer).maps[position]
 
   // This may interrupt the walk for a younger branch, whose instructions are already canceled.
-  end = @live_count()
+  end = @uncanceled_count()
   cancel_after(edit @calendar, @slots, position, end, proof_only(@stats.retired))
   @stats.discarded = plus(@stats.discarded, end - position - 1)
 
@@ -91,7 +91,7 @@ fn cancel_after(
 
 fn Core.walk_back(edit self, remaining: Size) {
   proved require @recovery == :walking(remaining)
-  claim keeps_oldest(old self, self) and @live() == (old self).live()
+  claim keeps_oldest(old self, self) and @uncanceled() == (old self).uncanceled()
   claim @recovery is :idle or (@recovery is :walking(left) and 0 < left < remaining)
 
   steps = min(remaining, @config.width)

@@ -5,7 +5,7 @@ part of pipeline
 fn Core.finish_due(edit self) {
   claim every item: Int { not @calendar.is_due(@calendar.cycle, item) }
   claim keeps_oldest(old self, self)
-  claim if (old self).live() == 0 { identical(self, old self) }
+  claim if (old self).uncanceled() == 0 { identical(self, old self) }
   claim terminates
 
   // A wrong branch takes younger instructions out of the list as this goes through it.

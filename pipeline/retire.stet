@@ -3,7 +3,7 @@
 part of pipeline
 
 fn Core.retire_finished(edit self) {
-  spec can_retire = (old self).live() > 0 and (old @slots)[0].is_finished
+  spec can_retire = (old self).uncanceled() > 0 and (old @slots)[0].is_finished
   claim if can_retire { @stats.retired > old @stats.retired } else { identical(self, old self) }
 
   for step in 0..@config.width {
@@ -13,13 +13,13 @@ fn Core.retire_finished(edit self) {
       can_retire and @stats.retired > old @stats.retired
     }
 
-    if @live_count() == 0 or not @slots[0].is_finished { return }
+    if @uncanceled_count() == 0 or not @slots[0].is_finished { return }
     @retire_oldest()
   }
 }
 
 fn Core.retire_oldest(edit self) {
-  proved require @live() > 0 and @slots[0].is_finished
+  proved require @uncanceled() > 0 and @slots[0].is_finished
 
   slot = @slots[0]
   history = @renamer.window[0].history

@@ -121,7 +121,7 @@ fn Core.references_at(self, position: Size) -> List<Reference> {
   }
 
   Slot { id, address, .. } = @slots[position]
-  awaits_undo = position >= @live_count()
+  awaits_undo = position >= @uncanceled_count()
   @renamer.window[position].holds().map(((register, role)) => Reference {
     register,
     holder: :instruction(Hold { id, address, role, awaits_undo }),

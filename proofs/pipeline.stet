@@ -3,12 +3,12 @@
 part of pipeline
 
 // The number of instructions at the front of the window that haven't been canceled.
-spec fn Core.live(self) -> Int {
+spec fn Core.uncanceled(self) -> Int {
   if @recovery is :walking(remaining) { @slots.size - remaining } else { @slots.size }
 }
 
 // The map that renaming will go on from. That's the map as it is now, unless a walk is under way.
-spec fn Core.next_map(self) -> RegisterMap { @renamer.maps[@live()] }
+spec fn Core.next_map(self) -> RegisterMap { @renamer.maps[@uncanceled()] }
 
 // The instructions that were renamed before the recording began, or 0 if there's no recording.
 spec fn Core.renamed_unrecorded(self) -> Int {
@@ -27,16 +27,23 @@ spec fn is_decoding(decoded: [Decoded], program: [Instruction], eliminates: Bool
   }
 }
 
-spec fn has_right_entries(slots: [Slot], live: Int, renamer: Renamer, decoded: [Decoded]) -> Bool {
-  live <= slots.size and live <= renamer.window.size and every position in 0..live {
-    slots[position].address < decoded.size
-      and (slots[position].is_finished or decoded[slots[position].address].handling is :execute)
-      and is_entry_for(
-        renamer.window.items()[position],
-        decoded[slots[position].address].request,
-        renamer.maps[position],
-      )
-  }
+spec fn has_right_entries(
+  slots: [Slot],
+  uncanceled: Int,
+  renamer: Renamer,
+  decoded: [Decoded],
+) -> Bool {
+  uncanceled <= slots.size
+    and uncanceled <= renamer.window.size
+    and every position in 0..uncanceled {
+      slots[position].address < decoded.size
+        and (slots[position].is_finished or decoded[slots[position].address].handling is :execute)
+        and is_entry_for(
+          renamer.window.items()[position],
+          decoded[slots[position].address].request,
+          renamer.maps[position],
+        )
+    }
 }
 
 spec fn is_entry_for(entry: Entry, request: Request, map: RegisterMap) -> Bool {
@@ -50,16 +57,16 @@ spec fn is_entry_for(entry: Entry, request: Request, map: RegisterMap) -> Bool {
 }
 
 // The calendar has each instruction that's still to run, in its cycle, and nothing else.
-spec fn lists_unfinished(calendar: Calendar, slots: [Slot], live: Int, retired: Int) -> Bool {
-  live <= slots.size
-    and every position in 0..live {
+spec fn lists_unfinished(calendar: Calendar, slots: [Slot], uncanceled: Int, retired: Int) -> Bool {
+  uncanceled <= slots.size
+    and every position in 0..uncanceled {
       slots[position].is_finished
         or calendar.is_due(slots[position].finishes_at, retired + position)
     }
     and every cycle: Int {
       every item: Int {
         if calendar.is_due(cycle, item) {
-          0 <= item - retired < live
+          0 <= item - retired < uncanceled
             and not slots[item - retired].is_finished
             and slots[item - retired].finishes_at == cycle
         }
@@ -77,31 +84,33 @@ spec fn is_cut_off_at(before: Calendar, after: Calendar, first_lost: Int) -> Boo
 }
 
 spec fn Core.is_branch(self, position: Int) -> Bool {
-  0 <= position < @live() and @program[@slots[position].address] is :branch(_, _, _, _)
+  0 <= position < @uncanceled() and @program[@slots[position].address] is :branch(_, _, _, _)
 }
 
 // Each register in a map has its value, or will get it from an instruction that's before that map.
 spec fn has_writers(
   cells: [Cell],
   slots: [Slot],
-  live: Int,
+  uncanceled: Int,
   renamer: Renamer,
   retired: Int,
 ) -> Bool {
-  live <= slots.size and live <= renamer.window.size and every position in 0..live + 1 {
-    every at in 0..name_count {
-      register = renamer.maps[position][at]
-      register < cells.size
-        and (cells[register].value is not none or {
-          writer = cells[register].writer - retired
-          0 <= writer < position
-            and not slots[writer].is_finished
-            and slots[writer].finishes_at == cells[register].ready_at
-            and renamer.window.items()[writer].history is :remap(remap)
-            and remap.to == register
-        })
+  uncanceled <= slots.size
+    and uncanceled <= renamer.window.size
+    and every position in 0..uncanceled + 1 {
+      every at in 0..name_count {
+        register = renamer.maps[position][at]
+        register < cells.size
+          and (cells[register].value is not none or {
+            writer = cells[register].writer - retired
+            0 <= writer < position
+              and not slots[writer].is_finished
+              and slots[writer].finishes_at == cells[register].ready_at
+              and renamer.window.items()[writer].history is :remap(remap)
+              and remap.to == register
+          })
+      }
     }
-  }
 }
 
 // Each instruction that's still to run is due after its inputs, and has its result's register to
@@ -109,21 +118,23 @@ spec fn has_writers(
 spec fn is_scheduled(
   cells: [Cell],
   slots: [Slot],
-  live: Int,
+  uncanceled: Int,
   renamer: Renamer,
   retired: Int,
 ) -> Bool {
-  live <= slots.size and live <= renamer.window.size and every position in 0..live {
-    entry = renamer.window.items()[position]
-    slots[position].is_finished
-      or (ready_at(cells, entry.left) < slots[position].finishes_at
-        and ready_at(cells, entry.right) < slots[position].finishes_at
-        and if entry.history is :remap(remap) {
-          remap.to < cells.size
-            and cells[remap.to].value is none
-            and cells[remap.to].writer == retired + position
-        })
-  }
+  uncanceled <= slots.size
+    and uncanceled <= renamer.window.size
+    and every position in 0..uncanceled {
+      entry = renamer.window.items()[position]
+      slots[position].is_finished
+        or (ready_at(cells, entry.left) < slots[position].finishes_at
+          and ready_at(cells, entry.right) < slots[position].finishes_at
+          and if entry.history is :remap(remap) {
+            remap.to < cells.size
+              and cells[remap.to].value is none
+              and cells[remap.to].writer == retired + position
+          })
+    }
 }
 
 spec fn ready_at(cells: [Cell], input: Hidden?) -> Int {
@@ -137,7 +148,7 @@ spec fn Core.has_value(self, input: Hidden?) -> Bool {
 // An input's writer would be due in an earlier cycle, and nothing is.
 proof fn inputs_have_values(core: Core, position: Int) {
   require core.calendar.is_due(core.calendar.cycle, core.stats.retired + position)
-  claim 0 <= position < core.live()
+  claim 0 <= position < core.uncanceled()
   claim core.renamer.window.items()[position].left is none
     or core.has_value(core.renamer.window.items()[position].left)
   claim core.renamer.window.items()[position].right is none
@@ -310,14 +321,22 @@ proof fn renaming_keeps_values(before: Core, history: History, map: RegisterMap,
 }
 
 // No instruction is due more than a division's time after it could start.
-spec fn is_prompt(cells: [Cell], slots: [Slot], live: Int, renamer: Renamer, cycle: Int) -> Bool {
-  live <= slots.size and live <= renamer.window.size and every position in 0..live {
-    entry = renamer.window.items()[position]
-    slots[position].is_finished
-      or slots[position].finishes_at
-        <= max(cycle, max(ready_at(cells, entry.left), ready_at(cells, entry.right)))
-          + longest_latency
-  }
+spec fn is_prompt(
+  cells: [Cell],
+  slots: [Slot],
+  uncanceled: Int,
+  renamer: Renamer,
+  cycle: Int,
+) -> Bool {
+  uncanceled <= slots.size
+    and uncanceled <= renamer.window.size
+    and every position in 0..uncanceled {
+      entry = renamer.window.items()[position]
+      slots[position].is_finished
+        or slots[position].finishes_at
+          <= max(cycle, max(ready_at(cells, entry.left), ready_at(cells, entry.right)))
+            + longest_latency
+    }
 }
 
 // The most cycles until the oldest instruction has left the window. Its inputs are ready, so that's
@@ -333,7 +352,7 @@ claim longest_trip == 15
 // The most cycles that can pass before an instruction retires. Each cycle lowers it until one does.
 // A recovery has to end before the trip starts, and a walk undoes at least one instruction a cycle.
 spec fn Core.wait(self) -> Int {
-  if @live() > 0 {
+  if @uncanceled() > 0 {
     return if @slots[0].is_finished { 1 } else { @slots[0].finishes_at - @calendar.cycle + 2 }
   }
 
@@ -347,12 +366,12 @@ spec fn Core.wait(self) -> Int {
 // The oldest instruction's inputs all have their values, so it has only its own latency to wait.
 proof fn wait_is_short(core: Core) {
   claim 1 <= core.wait() <= core.config.window + longest_trip
-  claim if core.live() > 0 { core.wait() <= longest_stay }
+  claim if core.uncanceled() > 0 { core.wait() <= longest_stay }
 }
 
 spec fn keeps_oldest(before: Core, after: Core) -> Bool {
-  before.live() == 0
-    or (after.live() > 0
+  before.uncanceled() == 0
+    or (after.uncanceled() > 0
       and after.slots[0].finishes_at == before.slots[0].finishes_at
       and (after.slots[0].is_finished or not before.slots[0].is_finished))
 }
@@ -384,7 +403,7 @@ spec fn Core.has_hold_at(self, position: Int, register: Hidden, hold: Hold) -> B
   0 <= position < @slots.size
     and @slots[position].id == hold.id
     and @slots[position].address == hold.address
-    and hold.awaits_undo == (position >= @live())
+    and hold.awaits_undo == (position >= @uncanceled())
     and @renamer.window.items()[position].refers_to(register, hold.role)
 }
 

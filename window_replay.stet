@@ -1,14 +1,14 @@
-// Follows a core's window through its events, since a restore doesn't name what it drops.
+// Replays a core's window from its events, since a restore doesn't name what it drops.
 
 import ./events { Event }
 
 // The numbers of the instructions in the window, oldest first.
-pub type Window { ids: Deque<Size> }
+pub type WindowReplay { ids: Deque<Size> }
 
-pub fn Window.new() -> Window { Window { ids: Deque() } }
+pub fn WindowReplay.new() -> WindowReplay { WindowReplay { ids: Deque() } }
 
 // Takes a run's next event, and returns the numbers of the instructions that left in it.
-pub fn Window.follow(edit self, event: Event) -> List<Size> {
+pub fn WindowReplay.follow(edit self, event: Event) -> List<Size> {
   match event.action {
     :renamed(_) | :eliminated(_) => {
       @ids.push_back(event.id)
@@ -21,4 +21,4 @@ pub fn Window.follow(edit self, event: Event) -> List<Size> {
   }
 }
 
-fn Window.remove_youngest(edit self) -> Size { @ids.remove(@ids.size - 1) }
+fn WindowReplay.remove_youngest(edit self) -> Size { @ids.remove(@ids.size - 1) }
