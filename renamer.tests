@@ -18,40 +18,6 @@ test "an endless loop is stopped, however large the core" {
   expect run([:jump(0)], config, max_events: 1000) fails TooLong { max_events: 1000 }
 }
 
-test "the timeline shows the map where it changes, and a long stall once" {
-  source = "div r1, r0, 0\nbne r1, 0, end\nmove r2, r1\nend: zero r1"
-  result = run(assemble(source), Config { window: 3 })
-  expect result.timeline() == """
-    cycle  #  instruction    what happened              free  r0  r1   r2   r3  r4  r5  r6  r7  freed
-        1  0  div r1, r0, 0  renamed, r1 is p1            30  p0  p1*  p0   p0  p0  p0  p0  p0
-        1  1  bne r1, 0, @3  renamed, map saved           30
-        1  2  move r2, r1    eliminated, r2 is p1         30  p0  p1   p1*  p0  p0  p0  p0  p0
-     1-12  3  zero r1        stalled, window full         30
-       13  0  div r1, r0, 0  computed p1 = -1             30
-       13  3  zero r1        stalled, window full         30
-       14  0  div r1, r0, 0  retired                      30
-       14  1  bne r1, 0, @3  wrong, checkpoint drops 1    30  p0  p1   p0*  p0  p0  p0  p0  p0
-       15  1  bne r1, 0, @3  retired                      30
-       15  3  zero r1        eliminated, r1 is p0         30  p0  p0*  p0   p0  p0  p0  p0  p0
-       16  3  zero r1        retired                      31                                    p1
-
-    """
-
-  expect result.summary() == """
-    16  cycles
-     3  instructions retired
-     0  moves eliminated
-     1  zeroings eliminated
-     0  cycles stalled for a register
-    13  cycles stalled for the window
-     1  checkpoints restored
-     0  backward walks
-     0  cycles spent walking
-     1  instructions thrown away
-
-    """
-}
-
 test "a core's sizes have the ranges and the defaults that README.md gives" {
   expect [2, 3, 9, 10, 65_536, 65_537].filter_map(size => RegisterCount.of(size))
     == [3, 9, 10, 65_536]

@@ -1,19 +1,17 @@
-// A run from its first cycle, whole or in part, and how it's shown as a table.
+// A run from its first cycle, whole or in part. Each view of it is worked out in its own file.
 
-import unicode
 import ./charges { Charge, adds_up_to, format_charges, is_ranked }
 import ./config { Config }
 import ./counter { counter_is_full }
-import ./events { Action, Event, renamed_in }
+import ./events { Event, renamed_in }
 import ./isa { Instruction, Name, name_count }
 import ./listing { Row, format_listing, rows_of }
 import ./lives { Life, format_lives, lives_of }
 import ./meaning { ends_after, state_after }
 import ./pipeline { Core }
-import ./pool { zero_register }
-import ./renaming { Entry, RegisterMap }
 import ./sizing { TooFewRegisters, written_names }
-import ./stats { Stats }
+import ./stats { Stats, format_summary }
+import ./timeline { format_timeline }
 
 // The views replay the events from cycle 1, and look up their addresses in the program. So that the
 // parts always belong together, only `record` makes a Report, and nothing changes one.
@@ -88,81 +86,8 @@ pub fn Report.lives_table(self) -> Text { format_lives(@program, @lives()) }
 
 pub fn Report.charges_table(self) -> Text { format_charges(@charges) }
 
-// Returns a table with a row for each event. The map is shown where it changes, with a star on
-// each name that changed, and a stall that lasts several cycles takes one row.
-pub fn Report.timeline(self) -> Text {
-  var heading: List<Text> = ["cycle", "#", "instruction", "what happened", "free"]
-  for name in Name.all { heading.push(name.name) }
-  heading.push("freed")
-
-  var rows: List<List<Text>> = [heading], map = [zero_register; name_count], first_cycle = 0
-  for index, event in @events {
-    if index == 0 or not is_same_stall(@events[index - 1], event) { first_cycle = event.cycle }
-    if @events.get(index + 1) is some(next) and is_same_stall(event, next) { continue }
-
-    var row: List<Text> = [
-      if first_cycle == event.cycle { "{event.cycle}" } else { "{first_cycle}-{event.cycle}" },
-      "{event.id}",
-      "{@program[event.address]}",
-      describe(event.action),
-      "{event.free_count}",
-    ]
-
-    row.append(map_cells(map, event.map))
-    row.push(event.freed.map(register => "p{register}").join(" "))
-    rows.push(row)
-    map = event.map
-  }
-
-  unicode.format_table(rows, [:right, :right, :left, :left, :right])
-}
-
-fn is_same_stall(event: Event, next: Event) -> Bool {
-  event.action is :out_of_registers | :window_full and next.action == event.action
-}
-
-fn map_cells(before: RegisterMap, after: RegisterMap) -> List<Text> {
-  if after == before { return List.filled(name_count, "") }
-  List.filled_by(name_count, at => "p{after[at]}{if after[at] == before[at] { "" } else { "*" }}")
-}
-
-fn describe(action: Action) -> Text {
-  match action {
-    :renamed(entry) => "renamed{history_text(entry)}"
-    :eliminated(entry) => "eliminated{history_text(entry)}"
-    :out_of_registers => "stalled, no free register"
-    :window_full => "stalled, window full"
-    :computed(register, value) => "computed p{register} = {value}"
-    :confirmed => "guessed right"
-    :restored(count) => "wrong, checkpoint drops {count}"
-    :began_walk(count) => "wrong, walking back {count}"
-    :undone => "undone"
-    :retired(_) => "retired"
-  }
-}
-
-fn history_text(entry: Entry) -> Text {
-  match entry.history {
-    :remap(remap) => ", {remap.name.name} is p{remap.to}"
-    :checkpoint(_) => ", map saved"
-    :nothing => ""
-  }
-}
+// Returns a table with a row for each event, or for each stall that lasts several cycles.
+pub fn Report.timeline(self) -> Text { format_timeline(@program, @events) }
 
 // Returns a line for each total.
-pub fn Report.summary(self) -> Text {
-  totals = [
-    ("cycles", @stats.cycles),
-    ("instructions retired", @stats.retired),
-    ("moves eliminated", @stats.moves_eliminated),
-    ("zeroings eliminated", @stats.zeroings_eliminated),
-    ("cycles stalled for a register", @stats.register_stalls),
-    ("cycles stalled for the window", @stats.window_stalls),
-    ("checkpoints restored", @stats.restores),
-    ("backward walks", @stats.walks),
-    ("cycles spent walking", @stats.walk_cycles),
-    ("instructions thrown away", @stats.discarded),
-  ]
-
-  unicode.format_table(totals.map(((label, total)) => ["{total}", "{label}"]), [:right])
-}
+pub fn Report.summary(self) -> Text { format_summary(@stats) }

@@ -1,4 +1,6 @@
-// The totals of a run.
+// The totals of a run, and how they're shown.
+
+import unicode
 
 pub data Stats {
   cycles: Size = 0,
@@ -16,4 +18,22 @@ pub data Stats {
   walk_cycles: Size = 0,
   // The instructions that were renamed after a wrong branch, and thrown away.
   discarded: Size = 0,
+}
+
+// Returns a line for each total.
+pub fn format_summary(stats: Stats) -> Text {
+  totals = [
+    ("cycles", stats.cycles),
+    ("instructions retired", stats.retired),
+    ("moves eliminated", stats.moves_eliminated),
+    ("zeroings eliminated", stats.zeroings_eliminated),
+    ("cycles stalled for a register", stats.register_stalls),
+    ("cycles stalled for the window", stats.window_stalls),
+    ("checkpoints restored", stats.restores),
+    ("backward walks", stats.walks),
+    ("cycles spent walking", stats.walk_cycles),
+    ("instructions thrown away", stats.discarded),
+  ]
+
+  unicode.format_table(totals.map(((label, total)) => ["{total}", "{label}"]), [:right])
 }

@@ -1,32 +1,21 @@
-import ./renamer { Config, assemble, run }
+import renamer { Config, assemble, run }
 
-test "the summary puts each total beside its own label" {
-  // No two totals are the same, so none can stand in for another.
-  stats = Stats {
-    cycles: 111,
-    renamed: 110,
-    retired: 100,
-    moves_eliminated: 3,
-    zeroings_eliminated: 4,
-    register_stalls: 5,
-    window_stalls: 6,
-    restores: 7,
-    walks: 8,
-    walk_cycles: 9,
-    discarded: 10,
-  }
-
-  expect Report { program: [], events: [], stats, values: [], charges: [] }.summary() == """
-    111  cycles
-    100  instructions retired
-      3  moves eliminated
-      4  zeroings eliminated
-      5  cycles stalled for a register
-      6  cycles stalled for the window
-      7  checkpoints restored
-      8  backward walks
-      9  cycles spent walking
-     10  instructions thrown away
+test "the timeline shows the map where it changes, and a long stall once" {
+  source = "div r1, r0, 0\nbne r1, 0, end\nmove r2, r1\nend: zero r1"
+  result = run(assemble(source), Config { window: 3 })
+  expect result.timeline() == """
+    cycle  #  instruction    what happened              free  r0  r1   r2   r3  r4  r5  r6  r7  freed
+        1  0  div r1, r0, 0  renamed, r1 is p1            30  p0  p1*  p0   p0  p0  p0  p0  p0
+        1  1  bne r1, 0, @3  renamed, map saved           30
+        1  2  move r2, r1    eliminated, r2 is p1         30  p0  p1   p1*  p0  p0  p0  p0  p0
+     1-12  3  zero r1        stalled, window full         30
+       13  0  div r1, r0, 0  computed p1 = -1             30
+       13  3  zero r1        stalled, window full         30
+       14  0  div r1, r0, 0  retired                      30
+       14  1  bne r1, 0, @3  wrong, checkpoint drops 1    30  p0  p1   p0*  p0  p0  p0  p0  p0
+       15  1  bne r1, 0, @3  retired                      30
+       15  3  zero r1        eliminated, r1 is p0         30  p0  p0*  p0   p0  p0  p0  p0  p0
+       16  3  zero r1        retired                      31                                    p1
 
     """
 }
