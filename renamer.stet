@@ -103,8 +103,5 @@ pub fn run(
 pub fn report_so_far(core: Core, max_events: Size = default_max_events) -> Report fails TooLong {
   claim if succeeds { result.program == core.program }
 
-  last_cycle = core.stats.cycles
-  report.record(core.program, core.config, max_events, last_cycle) catch TooFewRegisters(_) {
-    panic("a core with the same program and Config has run these cycles")
-  }
+  report.record_again(core, max_events)
 }

@@ -14,7 +14,7 @@ import ./stats { Stats, format_summary }
 import ./timeline { format_timeline }
 
 // The views replay the events from cycle 1, and look up their addresses in the program. So that the
-// parts always belong together, only `record` makes a Report, and nothing changes one.
+// parts always belong together, only `report_on` makes a Report, and nothing changes one.
 pub type Report {
   pub readonly program: List<Instruction>,
   pub readonly events: List<Event>,
@@ -39,28 +39,45 @@ pub TooLong is Shown {
   }
 }
 
-// Runs a program on a new core until it ends, or until last_cycle if that comes first.
-pub fn record(
-  program: [Instruction],
-  config: Config,
-  max_events: Size,
-  last_cycle: Size? = none,
-) -> Report fails TooLong | TooFewRegisters {
+// Runs a program on a new core until it ends.
+pub fn record(program: [Instruction], config: Config, max_events: Size) -> Report
+    fails TooLong | TooFewRegisters {
   claim never panics except [counter_is_full]
-  claim if succeeds { result.program == program }
-  claim if succeeds and last_cycle is none { ends_after(program, result.stats.retired) }
+  claim if succeeds {
+    result.program == program and ends_after(program, result.stats.retired)
+  }
+
   claim if fails TooFewRegisters(refusal) {
     config.registers < refusal.enough <= 10 and refusal.enough == written_names(program).size + 2
   }
 
   var core = Core(program, config), log = List<Event>()
-  while not core.is_done() and core.stats.cycles != last_cycle {
-    log.append(core.step())
-    if log.size > max_events { fail TooLong { max_events } }
-  }
+  while not core.is_done() { keep(edit log, core.step(), max_events) }
+  report_on(core, log)
+}
+
+// Runs a core's cycles again on a new one. The original got through them all, so unlike step, this
+// doesn't ask before each whether the core is done or too small.
+pub fn record_again(original: Core, max_events: Size) -> Report fails TooLong {
+  claim never panics except [counter_is_full]
+  claim if succeeds { result.program == original.program }
+
+  var core = Core(original.program, original.config), log = List<Event>()
+  for _ in 0..original.stats.cycles { keep(edit log, core.record_cycle(), max_events) }
+  report_on(core, log)
+}
+
+fn keep(edit log: List<Event>, take events: List<Event>, max_events: Size) fails TooLong {
+  log.append(events)
+  if log.size > max_events { fail TooLong { max_events } }
+}
+
+// The events have to be all of the core's, from cycle 1.
+fn report_on(core: Core, take events: List<Event>) -> Report {
+  proved require renamed_in(events) == core.stats.renamed
 
   values = Name.all.map(name => core.retired_value_of(name))
-  Report { program, events: log, stats: core.stats, values, charges: core.charges() }
+  Report { program: core.program, events, stats: core.stats, values, charges: core.charges() }
 }
 
 pub fn Report.value_of(self, name: Name) -> Int {

@@ -5,8 +5,9 @@ part of pipeline
 // The events of the current cycle, and the number of registers that were free after the last.
 type Recording { events: List<Event> = [], free_count: Size }
 
-// Runs one cycle, and returns what happened in it.
-fn Core.record_cycle(edit self) -> List<Event> {
+// Runs one cycle, and returns what happened in it. The caller has to know that there's one to run,
+// since this would count a cycle even on a core that's done or too small.
+internal fn Core.record_cycle(edit self) -> List<Event> {
   claim renamed_in(result) == @stats.renamed - old @stats.renamed
 
   @recording = Recording { free_count: @renamer.pool.free.size }
