@@ -104,7 +104,7 @@ pub fn Calendar.remove_first(edit self, item: ProofOnly<Size>) {
 }
 
 // Goes on to the next cycle, once nothing is left of this one.
-pub fn Calendar.advance(edit self) {
+pub inline fn Calendar.advance(edit self) {
   proved require every item: Int { not @is_due(@cycle, item) }
   claim @cycle == old @cycle + 1
   claim every cycle: Int {

@@ -203,7 +203,9 @@ pub fn Core.step(edit self) -> List<Event> fails TooFewRegisters {
 }
 
 // The stages run last to first, so that an instruction passes through at most one in a cycle.
-fn Core.run_cycle(edit self) {
+// This has two callers, so the compiler wouldn't choose to inline it, or its steps that retire,
+// finish and advance. They're marked inline since those calls add about 4% to a narrow core's work.
+inline fn Core.run_cycle(edit self) {
   claim @stats.retired >= old @stats.retired
   claim (old self).is_done()
     or (old self).is_too_small()

@@ -2,7 +2,7 @@
 
 part of pipeline
 
-fn Core.finish_due(edit self) {
+inline fn Core.finish_due(edit self) {
   claim every item: Int { not @calendar.is_due(@calendar.cycle, item) }
   claim keeps_oldest(old self, self)
   claim if (old self).uncanceled() == 0 { identical(self, old self) }
@@ -24,7 +24,7 @@ fn Core.finish_due(edit self) {
   }
 }
 
-fn Core.execute(edit self, position: Size) {
+inline fn Core.execute(edit self, position: Size) {
   proved require @is_next_to_finish(position)
   claim keeps_oldest(old self, self) and @has_passed(position)
 

@@ -2,7 +2,7 @@
 
 part of pipeline
 
-fn Core.retire_finished(edit self) {
+inline fn Core.retire_finished(edit self) {
   spec can_retire = (old self).uncanceled() > 0 and (old @slots)[0].is_finished
   claim if can_retire { @stats.retired > old @stats.retired } else { identical(self, old self) }
 
@@ -18,7 +18,7 @@ fn Core.retire_finished(edit self) {
   }
 }
 
-fn Core.retire_oldest(edit self) {
+inline fn Core.retire_oldest(edit self) {
   proved require @uncanceled() > 0 and @slots[0].is_finished
 
   slot = @slots[0]
