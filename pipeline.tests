@@ -1,10 +1,9 @@
 import ./assembler { assemble }
 import ./renaming { Remap }
+import ./tests/helpers { core_after }
 
-// Returns a core that has run the program, whose lines may be separated by semicolons.
 fn finished(source: Str, config: Config = Config {}) -> Core {
-  var core = Core(assemble(source.replace(";", "\n")), config)
-  core.run(10_000)
+  core = core_after(10_000, source, config)
   expect core.is_done()
   core
 }

@@ -1,10 +1,6 @@
-import renamer { Charge, Config }
-import ./cases { collatz, copy_then_add, core_after, euclid, report_of, slow_division }
-
-// Returns each charge's address, its cycles for a register and its cycles for the window.
-fn numbers(charges: [Charge]) -> List<(Int, Int, Int)> {
-  charges.map(charge => (charge.address, charge.register_stalls, charge.window_stalls))
-}
+import renamer { Config }
+import ./helpers { core_after, numbers, report_of }
+import ./programs { collatz, copy_then_add, euclid, slow_division }
 
 test "a run with no stall has no charges" {
   expect report_of(each("", copy_then_add), Config { registers: 12 }).charges.is_empty()

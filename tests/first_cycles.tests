@@ -1,19 +1,10 @@
 // Reports of a run's first cycles.
 
-import renamer { Config, Departure, Freed, Report, TooLong, report_so_far }
-import ./cases { core_after, report_of, slow_division, wrong_branch }
+import renamer { Config, Freed, TooLong, report_so_far }
+import ./helpers { core_after, numbers, report_after, report_of, story }
+import ./programs { endless, slow_division, sum_of_two, wrong_branch }
 
-const endless = "loop: add r1, r1, 1; jump loop"
 const zeros = [0; 8]
-
-fn report_after(cycles: Size, source: Str, config: Config = Config {}) -> Report {
-  report_so_far(core_after(cycles, source, config))
-}
-
-// Returns each charge's address, its cycles for a register and its cycles for the window.
-fn charges_in(report: Report) -> List<(Int, Int, Int)> {
-  report.charges.map(charge => (charge.address, charge.register_stalls, charge.window_stalls))
-}
 
 test "a stalled core's listing has the instructions that are still in the window" {
   report = report_after(5, slow_division, Config { registers: 10 })
@@ -60,7 +51,7 @@ test "an unfinished instruction that a walk is going to undo reads 'not yet' unt
 test "a stalled core's lives, charges and values are those so far" {
   report = report_after(5, slow_division, Config { registers: 10 })
   expect report.lives().size == 9 and report.lives().all(life => life.freed is none)
-  expect charges_in(report) == [(1, 3, 0)]
+  expect numbers(report.charges) == [(1, 3, 0)]
   expect report.value_of(:r1) == 9 and report.value_of(:r2) == 0 and report.value_of(:r3) == 0
 }
 
@@ -97,17 +88,15 @@ test "a report of no cycles is empty, and every name is 0" {
 }
 
 test "a refused core has a report of the cycles that it could run" {
-  var core = core_after(0, "set r1, 1; set r2, 2; add r3, r1, r2", Config { registers: 3 })
+  var core = core_after(0, sum_of_two, Config { registers: 3 })
   expect core.run(100) fails refusal and refusal.address == 2
 
   report = report_so_far(core)
   expect report.stats.cycles == 3 and report.timeline().lines()[1..].size == 8
-  retired = Departure { cycle: 3, exit: :retired }
-  expect report.listing()
-      .map(row => (row.as_renamed(), row.renamed_at, row.finished_at, row.departure))
-    == [("set p1, 1", 1, 2, retired), ("set p2, 2", 1, 2, retired)]
+  expect report.listing().map(story)
+    == [("set p1, 1", 1, 2, 3, :retired), ("set p2, 2", 1, 2, 3, :retired)]
 
-  expect charges_in(report) == [(0, 2, 0)]
+  expect numbers(report.charges) == [(0, 2, 0)]
   expect report.value_of(:r1) == 1 and report.value_of(:r2) == 2 and report.value_of(:r3) == 0
 }
 

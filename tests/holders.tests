@@ -1,5 +1,6 @@
 import renamer { Config, HeldRegister, Hold, Holder, NoSuchRegister, Role }
-import ./cases { copy_then_add, core_after, euclid, wrong_branch }
+import ./helpers { core_after }
+import ./programs { copy_then_add, euclid, wrong_branch }
 
 // Until a branch is taken, an instruction's number is the same as its address.
 fn by(id: Size, role: Role) -> Holder {

@@ -1,6 +1,7 @@
 // The ranges that README.md gives, and its way to ask for no limit.
 
 import renamer { Config, Core, RegisterCount, Width, WindowSize }
+import ./helpers { numbers }
 
 const no_limit = Size.largest()
 

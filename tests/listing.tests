@@ -1,28 +1,16 @@
-import renamer { Config, Exit, Row }
-import ./cases { collatz, copy_then_add, euclid, report_of, wrong_branch }
-
-// Returns each row as renamed, the cycles when it was renamed, finished and left, and how it left.
-fn stories(rows: [Row]) -> List<(Text, Int, Size?, Size?, Exit?)> {
-  rows.map(
-    row => (
-      row.as_renamed(),
-      row.renamed_at,
-      row.finished_at,
-      row.departure?.cycle,
-      row.departure?.exit,
-    )
-  )
-}
+import renamer { Config }
+import ./helpers { report_of, story }
+import ./programs { collatz, copy_then_add, euclid, wrong_branch }
 
 test "a row has its hidden registers, and an eliminated move shares one" {
-  expect stories(report_of(copy_then_add, Config { registers: 12 }).listing()) == [
+  expect report_of(copy_then_add, Config { registers: 12 }).listing().map(story) == [
     ("set p1, 7", 1, 2, 3, :retired),
     ("shares p1", 1, 1, 3, :retired),
     ("add p2, p1, 1", 1, 3, 4, :retired),
   ]
 
   plain = report_of(copy_then_add, Config { registers: 12, eliminates: false })
-  expect stories(plain.listing()[1..])
+  expect plain.listing()[1..].map(story)
     == [("move p2, p1", 1, 3, 4, :retired), ("add p3, p1, 1", 1, 3, 4, :retired)]
 }
 
@@ -43,7 +31,7 @@ test "the table includes the wrong path that a checkpoint dropped" {
 
 test "an instruction leaves in the cycle that a walk reaches it" {
   rows = report_of(wrong_branch, Config { width: 2, checkpoints: 0 }).listing()
-  expect stories(rows[4..7]) == [
+  expect rows[4..7].map(story) == [
     ("shares p0", 3, 3, 7, :undone),
     ("add p3, p2, 1", 3, none, 6, :undone),
     ("shares p0", 4, 4, 6, :undone),
@@ -77,7 +65,7 @@ test "every kind of instruction is shown with its hidden registers" {
 }
 
 test "a jump finishes as it's renamed" {
-  expect stories(report_of("jump @1").listing()) == [("jump @1", 1, 1, 2, :retired)]
+  expect report_of("jump @1").listing().map(story) == [("jump @1", 1, 1, 2, :retired)]
 }
 
 test "a loop has a row for each time that an instruction was renamed" {
@@ -95,7 +83,7 @@ test "a branch to itself is guessed taken, so its wrong path is the same branch 
   report = report_of("bne r0, 0, @0; set r1, 5", Config { checkpoints: 1 })
   expect report.stats.cycles == 5 and report.stats.restores == 1 and report.stats.discarded == 3
   expect report.listing().map(row => row.address) == [0, 0, 0, 0, 1]
-  expect stories(report.listing()) == [
+  expect report.listing().map(story) == [
     ("bne p0, 0, @0", 1, 2, 3, :retired),
     ("bne p0, 0, @0", 1, none, 2, :dropped),
     ("bne p0, 0, @0", 1, none, 2, :dropped),
@@ -106,7 +94,7 @@ test "a branch to itself is guessed taken, so its wrong path is the same branch 
 
 test "zeroing goes by the text alone, even if two names share a register" {
   report = report_of("set r1, 7; move r2, r1; xor r3, r1, r2; xor r4, r1, r1")
-  expect stories(report.listing()[2..])
+  expect report.listing()[2..].map(story)
     == [("xor p2, p1, p1", 1, 3, 4, :retired), ("shares p0", 1, 1, 4, :retired)]
 
   expect report.stats.moves_eliminated == 1 and report.stats.zeroings_eliminated == 1

@@ -1,5 +1,6 @@
 import renamer { Computed, Config, Freed, Life }
-import ./cases { collatz, copy_then_add, euclid, report_of, slow_division, wrong_branch }
+import ./helpers { report_of }
+import ./programs { collatz, copy_then_add, euclid, slow_division, wrong_branch }
 
 test "a life has its value, the moves that shared it and its highest count" {
   expect report_of(copy_then_add, Config { registers: 12 }).lives() == [

@@ -1,17 +1,7 @@
 // Exercises that are small enough to work by hand.
 
-import renamer { Cause, Charge, Config, Departure, Exit, Freed, NoSuchRegister, Report, Row }
-import ./cases { core_after, report_of }
-
-// Returns a row as renamed, and the cycles when it was renamed, finished and left.
-fn story(row: Row) -> (Text, Int, Size?, Size?) {
-  (row.as_renamed(), row.renamed_at, row.finished_at, row.departure?.cycle)
-}
-
-// Returns each charge's address, its cycles for a register and its cycles for the window.
-fn numbers(charges: [Charge]) -> List<(Int, Int, Int)> {
-  charges.map(charge => (charge.address, charge.register_stalls, charge.window_stalls))
-}
+import renamer { Cause, Config, Departure, Exit, Freed, NoSuchRegister, Report }
+import ./helpers { core_after, numbers, report_of, story }
 
 fn stalled_cycles(report: Report) -> List<Int> {
   report.events.filter(event => event.action is :out_of_registers).map(event => event.cycle)
@@ -23,8 +13,11 @@ test "with 3 registers, one name's results take turns in p1 and p2" {
   report = report_of(source, config)
   expect report.stats.cycles == 6 and report.value_of(:r1) == 7
   expect stalled_cycles(report) == [1, 2, 3]
-  expect report.listing().map(story)
-    == [("set p1, 5", 1, 2, 3), ("add p2, p1, 1", 1, 3, 4), ("add p1, p2, 1", 4, 5, 6)]
+  expect report.listing().map(story) == [
+    ("set p1, 5", 1, 2, 3, :retired),
+    ("add p2, p1, 1", 1, 3, 4, :retired),
+    ("add p1, p2, 1", 4, 5, 6, :retired),
+  ]
   expect numbers(report.charges) == [(0, 2, 0), (1, 1, 0)]
 
   core = core_after(2, source, config)
@@ -43,7 +36,7 @@ test "with 4 registers, eliminating a move saves three stalls" {
   plain = report_of(source, Config { ..config, eliminates: false })
   expect plain.values == report.values
   expect plain.stats.cycles == 6 and plain.stats.register_stalls == 3
-  expect story(plain.listing()[3]) == ("add p1, p2, p3", 4, 5, 6)
+  expect story(plain.listing()[3]) == ("add p1, p2, p3", 4, 5, 6, :retired)
 }
 
 test "with 4 registers, five instructions show a stall behind a division" {
@@ -111,6 +104,6 @@ test "with the window full and no register free, the stall is the window's" {
   source = "div r1, r0, 0; set r2, 1; zero r2; set r2, 2"
   report = report_of(source, Config { registers: 3, window: 3 })
   expect report.stats.cycles == 16 and numbers(report.charges) == [(0, 0, 13)]
-  expect story(report.listing()[3]) == ("set p2, 2", 14, 15, 16)
+  expect story(report.listing()[3]) == ("set p2, 2", 14, 15, 16, :retired)
   expect report.value_of(:r1) == -1 and report.value_of(:r2) == 2
 }

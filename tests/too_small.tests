@@ -1,9 +1,9 @@
 // A core refuses the programs that can't fit in it, and no others.
 
 import renamer { Config, Name, TooFewRegisters }
-import ./cases { core_after, report_of }
+import ./helpers { core_after, report_of }
+import ./programs { sum_of_two }
 
-const sum_of_two = "set r1, 1; set r2, 2; add r3, r1, r2"
 const three = Config { registers: 3 }
 
 const sum_refused = TooFewRegisters {
