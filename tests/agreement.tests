@@ -7,71 +7,116 @@ import renamer {
 }
 import ./model { Interpreter, Model, Tag, fewest_registers }
 
+// One program, run in all three ways at once.
+type Runs {
+  program: List<Instruction>,
+  config: Config,
+  core: Core,
+  model: Model,
+  interpreter: Interpreter = Interpreter(),
+  numbering: Numbering,
+  // The core's events so far, and the last cycle in which anything retired.
+  log: List<Event> = [],
+  last_retirement: Int = 0,
+}
+
+// Compares all that a caller can see of up to this many cycles, and returns their totals.
 fn compare(program: [Instruction], config: Config, cycles: Size) -> Stats {
-  var core = Core(program, config), model = Model(program, config), interpreter = Interpreter()
-  var numbering = Numbering(config.registers), last_retirement = 0, log = List<Event>()
-  for cycle in 1..=cycles {
-    expect core.is_done() == model.is_done()
-    if core.is_done() {
-      expect interpreter.address >= program.size
-      for name in Name.all { expect core.value_of(name) == interpreter.values[Int(name)] }
-      break
-    }
-
-    if model.refused_at is some(address) {
-      expect core.step() fails refusal
-        and refusal.address == address
-        and refusal.enough >= fewest_registers(program, config.eliminates, 1000)
-
-      expect address == interpreter.address
-      expect config.registers < fewest_registers(program, config.eliminates, core.stats.retired + 1)
-      expect_same_state(core, model, numbering)
-      break
-    }
-
-    events = core.step()
-    expected = model.step()
-    expect events.size == expected.size
-    for index, event in events {
-      numbering.expect_same(event, expected[index])
-      :retired(value) = event.action else continue
-      expect event.address == interpreter.address
-      expect value == interpreter.step(program)
-      last_retirement = cycle
-    }
-
-    // At worst, a whole window is undone and then a division is renamed, runs and retires.
-    expect cycle - last_retirement <= config.window + 14
-
-    log.append(events)
-    expect_same_state(core, model, numbering)
-    expect_same_holders(core, model, numbering, asked: cycle % config.registers)
+  var runs = Runs {
+    program,
+    config,
+    core: Core(program, config),
+    model: Model(program, config),
+    numbering: Numbering(config.registers),
   }
 
-  expect fewest_registers(program, config.eliminates, core.stats.retired) <= config.registers
+  runs.step_together(cycles)
+  expect fewest_registers(program, config.eliminates, runs.core.stats.retired) <= config.registers
 
-  // Neither recording events nor looking at the views makes any difference to a run.
-  var quiet = Core(program, config)
-  if model.refused_at is some(address) and model.stats.cycles < cycles {
+  quiet = runs.expect_same_quiet_run(cycles)
+
+  // Many of these programs never end, so this reports on the run so far.
+  report = renamer.report_so_far(quiet)
+  runs.expect_same_report(report)
+  runs.expect_same_views(report)
+  expect_lives_fill_the_registers(report, config.registers)
+  runs.core.stats
+}
+
+fn Runs.step_together(edit self, cycles: Size) {
+  for cycle in 1..=cycles {
+    expect @core.is_done() == @model.is_done()
+    if @core.is_done() { return @expect_same_answers() }
+    if @model.refused_at is some(address) { return @expect_refusal(address) }
+    @expect_same_cycle(cycle)
+  }
+}
+
+fn Runs.expect_same_answers(self) {
+  expect @interpreter.address >= @program.size
+  for name in Name.all {
+    expect @core.value_of(name) == @interpreter.values[Int(name)]
+  }
+}
+
+fn Runs.expect_refusal(edit self, address: Int) {
+  Config { registers, eliminates, .. } = @config
+  expect @core.step() fails refusal
+    and refusal.address == address
+    and refusal.enough >= fewest_registers(@program, eliminates, 1000)
+
+  expect address == @interpreter.address
+  expect registers < fewest_registers(@program, eliminates, @core.stats.retired + 1)
+  expect_same_state(@core, @model, @numbering)
+}
+
+fn Runs.expect_same_cycle(edit self, cycle: Int) {
+  events = @core.step()
+  expected = @model.step()
+  expect events.size == expected.size
+  for index, event in events {
+    @numbering.expect_same(event, expected[index])
+    :retired(value) = event.action else continue
+    expect event.address == @interpreter.address
+    expect value == @interpreter.step(@program)
+    @last_retirement = cycle
+  }
+
+  // At worst, a whole window is undone, and then a division takes a cycle to be renamed, 12 to run
+  // and one to retire.
+  expect cycle - @last_retirement <= @config.window + 14
+
+  @log.append(events)
+  expect_same_state(@core, @model, @numbering)
+  expect_same_holders(@core, @model, @numbering, asked: cycle % @config.registers)
+}
+
+// Neither recording events nor looking at the views makes any difference to a run. This returns a
+// core that has done neither.
+fn Runs.expect_same_quiet_run(self, cycles: Size) -> Core {
+  var quiet = Core(@program, @config)
+  if @model.refused_at is some(address) and @model.stats.cycles < cycles {
     expect quiet.run(cycles) fails refusal and refusal.address == address
   } else {
     quiet.run(cycles)
   }
 
-  expect_same_state(quiet, model, numbering)
-  expect quiet.held_registers() == core.held_registers()
-  expect core.charges() == model.charges() and quiet.charges() == model.charges()
+  expect_same_state(quiet, @model, @numbering)
+  expect quiet.held_registers() == @core.held_registers()
+  expect @core.charges() == @model.charges() and quiet.charges() == @model.charges()
+  quiet
+}
 
-  // Many of these programs never end, so this reports on the run so far.
-  report = renamer.report_so_far(quiet)
-  expect report.program == program and report.events == log and report.values == interpreter.values
-  expect report.stats == model.stats and report.charges == model.charges()
-  expect_same_listing(report, model, numbering)
+fn Runs.expect_same_report(self, report: Report) {
+  expect report.program == @program and report.events == @log
+  expect report.values == @interpreter.values
+  expect report.stats == @model.stats and report.charges == @model.charges()
+}
+
+fn Runs.expect_same_views(self, report: Report) {
+  expect_same_listing(report, @model, @numbering)
   expect report.lives()
-    == model.lives.map(life => Life { ..life, register: numbering.registers[life.register] })
-
-  expect_lives_fill_the_registers(report, config.registers)
-  core.stats
+    == @model.lives.map(life => Life { ..life, register: @numbering.registers[life.register] })
 }
 
 // The register that each of the model's tags stands for, and those that are free, oldest first.

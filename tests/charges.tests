@@ -1,5 +1,5 @@
 import renamer { Config }
-import ./helpers { core_after, numbers, report_of }
+import ./helpers { core_after, numbers, report_of, story }
 import ./programs { collatz, copy_then_add, euclid, slow_division }
 
 test "a run with no stall has no charges" {
@@ -43,4 +43,12 @@ test "a core that keeps only its totals has the same charges as a report" {
 
   core = core_after(100_000, collatz, config)
   expect core.is_done() and core.charges() == charges
+}
+
+test "with the window full and no register free, the stall is the window's" {
+  source = "div r1, r0, 0; set r2, 1; zero r2; set r2, 2"
+  report = report_of(source, Config { registers: 3, window: 3 })
+  expect report.stats.cycles == 16 and numbers(report.charges) == [(0, 0, 13)]
+  expect story(report.listing()[3]) == ("set p2, 2", 14, 15, 16, :retired)
+  expect report.value_of(:r1) == -1 and report.value_of(:r2) == 2
 }

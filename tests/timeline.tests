@@ -1,9 +1,10 @@
-import renamer { Config, assemble, run }
+import renamer { Config }
+import ./helpers { report_of }
 
 test "the timeline shows the map where it changes, and a long stall once" {
-  source = "div r1, r0, 0\nbne r1, 0, end\nmove r2, r1\nend: zero r1"
-  result = run(assemble(source), Config { window: 3 })
-  expect result.timeline() == """
+  source = "div r1, r0, 0; bne r1, 0, end; move r2, r1; end: zero r1"
+  report = report_of(source, Config { window: 3 })
+  expect report.timeline() == """
     cycle  #  instruction    what happened              free  r0  r1   r2   r3  r4  r5  r6  r7  freed
         1  0  div r1, r0, 0  renamed, r1 is p1            30  p0  p1*  p0   p0  p0  p0  p0  p0
         1  1  bne r1, 0, @3  renamed, map saved           30
@@ -21,8 +22,8 @@ test "the timeline shows the map where it changes, and a long stall once" {
 }
 
 test "the timeline shows a long register stall once, and each step of a walk" {
-  source = "div r1, r0, 0\nbeq r0, 1, end\nbne r1, 0, end\n" + "set r2, 1\n".repeat(9) + "end:"
-  expect run(assemble(source), Config { registers: 10, checkpoints: 0 }).timeline() == """
+  source = "div r1, r0, 0; beq r0, 1, end; bne r1, 0, end;" + "set r2, 1;".repeat(9) + "end:"
+  expect report_of(source, Config { registers: 10, checkpoints: 0 }).timeline() == """
     cycle   #  instruction     what happened              free  r0  r1   r2   r3  r4  r5  r6  r7  freed
         1   0  div r1, r0, 0   renamed, r1 is p1             8  p0  p1*  p0   p0  p0  p0  p0  p0
         1   1  beq r0, 1, @12  renamed                       8
@@ -65,8 +66,8 @@ test "the timeline shows a long register stall once, and each step of a walk" {
 }
 
 test "the timeline shows every name that a checkpoint changes, and every register that it frees" {
-  source = "set r1, 1\nbeq r0, 0, end\nadd r2, r1, r1\nset r3, 3\nend:"
-  expect run(assemble(source)).timeline() == """
+  source = "set r1, 1; beq r0, 0, end; add r2, r1, r1; set r3, 3; end:"
+  expect report_of(source).timeline() == """
     cycle  #  instruction     what happened              free  r0  r1   r2   r3   r4  r5  r6  r7  freed
         1  0  set r1, 1       renamed, r1 is p1            30  p0  p1*  p0   p0   p0  p0  p0  p0
         1  1  beq r0, 0, @4   renamed, map saved           30
@@ -81,25 +82,25 @@ test "the timeline shows every name that a checkpoint changes, and every registe
 }
 
 test "the timeline's rows give the cycle of every event in a long run" {
-  source = "set r1, 40\ntop: div r2, r1, 3\nmove r3, r2\nsub r1, r1, 1\nbne r1, 0, top"
-  result = run(assemble(source), each(Config { window: 4 }, Config { registers: 10 }))
+  source = "set r1, 40; top: div r2, r1, 3; move r3, r2; sub r1, r1, 1; bne r1, 0, top"
+  report = report_of(source, each(Config { window: 4 }, Config { registers: 10 }))
   var cycles = List<Int>()
-  for row in result.timeline().lines()[1..] {
+  for row in report.timeline().lines()[1..] {
     (first, last) = (row.words().first() else panic("a row is blank")).cut('-')
     [from, to] = [first, last else first].filter_map(word => word.to_int()) else panic("no cycle")
     for cycle in from..=to { cycles.push(cycle) }
   }
 
-  expect result.stats.cycles > 100 and cycles == result.events.map(event => event.cycle)
+  expect report.stats.cycles > 100 and cycles == report.events.map(event => event.cycle)
 }
 
 test "the timeline of an empty program is just its heading" {
-  expect run([]).timeline().lines().size == 1
+  expect report_of("").timeline().lines().size == 1
 }
 
 test "a wrong guess costs a walk even with nothing to undo" {
-  result = run(assemble("beq r0, 0, @1"), Config { checkpoints: 0 })
-  expect result.stats.cycles == 3 and result.stats.discarded == 0
-  expect result.stats.walks == 1 and result.stats.walk_cycles == 1
-  expect result.timeline().lines()[2] == "    2  0  beq r0, 0, @1  wrong, walking back 0    31"
+  report = report_of("beq r0, 0, @1", Config { checkpoints: 0 })
+  expect report.stats.cycles == 3 and report.stats.discarded == 0
+  expect report.stats.walks == 1 and report.stats.walk_cycles == 1
+  expect report.timeline().lines()[2] == "    2  0  beq r0, 0, @1  wrong, walking back 0    31"
 }

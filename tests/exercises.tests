@@ -1,4 +1,4 @@
-// Exercises that are small enough to work by hand.
+// Exercises that are small enough to work by hand. Each follows one run through several views.
 
 import renamer { Cause, Config, Departure, Exit, Freed, NoSuchRegister, Report }
 import ./helpers { core_after, numbers, report_of, story }
@@ -98,12 +98,4 @@ test "Euclid's loop is as fast with 5 registers as with 9" {
 test "an empty program is done at once on the smallest core" {
   core = core_after(0, "", Config { registers: 3 })
   expect core.is_done() and core.counts() == [9, 0, 0]
-}
-
-test "with the window full and no register free, the stall is the window's" {
-  source = "div r1, r0, 0; set r2, 1; zero r2; set r2, 2"
-  report = report_of(source, Config { registers: 3, window: 3 })
-  expect report.stats.cycles == 16 and numbers(report.charges) == [(0, 0, 13)]
-  expect story(report.listing()[3]) == ("set p2, 2", 14, 15, 16, :retired)
-  expect report.value_of(:r1) == -1 and report.value_of(:r2) == 2
 }
