@@ -2,10 +2,11 @@
 
 import random
 import renamer {
-  Action, Condition, Config, Core, Entry, Event, HeldRegister, Hidden, Instruction, Life, Name,
-  Operand, Operation, RegisterMap, Remap, Report, Row, Stats,
+  Action, Config, Core, Entry, Event, HeldRegister, Hidden, Instruction, Life, Name, RegisterMap,
+  Remap, Report, Row, Stats,
 }
 import ./model { Interpreter, Model, Tag, fewest_registers }
+import ./random_programs { random_config, random_program }
 
 // One program, run in all three ways at once.
 type Runs {
@@ -245,79 +246,43 @@ test "they agree on any program and core" (program: List<Instruction>, config: C
   _ = compare(program, config, 10)
 }
 
-// Generated programs seldom loop or share registers, so these use few names and nearby targets.
-fn random_program(edit rng: random.Rng) -> List<Instruction> {
-  size = 4 + rng.below(30)
-  names = Name.all[..2 + rng.below(7)]
-  List.filled_by(size, address => {
-    name = pick(edit rng, names)
-    left = pick(edit rng, names)
-    number = rng.below(7) - 2
-    right: Operand = if rng.below(2) == 0 {
-      :register(pick(edit rng, names))
-    } else {
-      :number(number)
-    }
+type Trial { program: List<Instruction>, config: Config, stats: Stats }
 
-    target = if rng.below(3) == 0 { rng.below(size) } else { address + 1 + rng.below(5) }
-    match rng.below(20) {
-      0..=1 => :set(name, number)
-      2 => :zero(name)
-      3..=6 => :move(name, left)
-      7..=14 => :compute(pick(edit rng, Operation.all), name, left, right)
-      15..=18 => :branch(pick(edit rng, Condition.all), left, right, target)
-      else => :jump(target)
-    }
-  })
-}
-
-fn pick<T: Copy>(edit rng: random.Rng, choices: [T]) -> T { choices[rng.below(choices.size)] }
-
-fn random_config(edit rng: random.Rng, registers: Int) -> Config {
-  Config {
-    registers,
-    checkpoints: rng.below(4),
-    window: 1 + rng.below(24),
-    width: 1 + rng.below(4),
-    eliminates: rng.below(5) > 0,
-  }
-}
-
-test "they agree on busy programs in small cores" {
-  set_time_limit(120s)
-
-  var rng = random.new(1), runs = List<Stats>()
-  for _ in 0..3000 {
-    registers = 10 + rng.below(4)
+// Compares 3,000 random programs, each on a core with from `least` to `most` registers.
+fn random_trials(seed: Int, least: Int, most: Int) -> List<Trial> {
+  var rng = random.new(seed)
+  trials = List.filled_by(3000, _ => {
+    registers = least + rng.below(most - least + 1)
     config = random_config(edit rng, registers)
-    runs.push(compare(random_program(edit rng), config, 120))
-  }
+    program = random_program(edit rng)
+    Trial { program, config, stats: compare(program, config, 120) }
+  })
 
-  // The programs have to reach the hard cases for this test to mean much.
+  // The programs have to reach the hard cases for the comparison to mean much.
+  runs = trials.map(trial => trial.stats)
   expect runs.count(stats => stats.register_stalls > 0) > 100
   expect runs.count(stats => stats.register_stalls > 0 and stats.window_stalls > 0) > 30
   expect runs.count(stats => stats.restores > 0 and stats.walks > 0) > 30
   expect runs.count(stats => stats.walk_cycles > stats.walks) > 50
+  trials
+}
+
+// Returns the fewest registers that this many of a trial's instructions fit in.
+fn Trial.fewest(self, count: Int) -> Int { fewest_registers(@program, @config.eliminates, count) }
+
+test "they agree in cores of 10 to 13 registers, which any program fits in" {
+  set_time_limit(120s)
+
+  _ = random_trials(seed: 1, least: 10, most: 13)
 }
 
 test "they agree in cores of 3 to 9 registers, which refuse just the programs that can't fit" {
   set_time_limit(120s)
 
-  var rng = random.new(2), runs = List<Stats>(), refused = 0, just_fit = 0
-  for _ in 0..3000 {
-    registers = 3 + rng.below(7)
-    config = random_config(edit rng, registers)
-    program = random_program(edit rng)
-    stats = compare(program, config, 120)
-    runs.push(stats)
-    refused += Int(fewest_registers(program, config.eliminates, stats.retired + 1) > registers)
-    just_fit += Int(fewest_registers(program, config.eliminates, 1000) == registers)
-  }
-
+  trials = random_trials(seed: 2, least: 3, most: 9)
+  refused = trials.count(trial => trial.fewest(trial.stats.retired + 1) > trial.config.registers)
+  just_fit = trials.count(trial => trial.fewest(1000) == trial.config.registers)
   expect refused > 300 and just_fit > 300
-  expect runs.count(stats => stats.register_stalls > 0 and stats.window_stalls > 0) > 30
-  expect runs.count(stats => stats.restores > 0 and stats.walks > 0) > 30
-  expect runs.count(stats => stats.walk_cycles > stats.walks) > 50
 }
 
 // Shows a core's run so far in every table, and returns the listing.
