@@ -110,7 +110,7 @@ pub type Core {
   }
 
   // Only renaming and a wrong branch change the map that renaming will go on from, so a walk ends
-  // with the one that resolve chose.
+  // with the one that recover chose.
   claim every method except [
     run,
     step,
