@@ -27,7 +27,8 @@
 - Free registers are handed out in the order that they were freed.
 - A program that can't fit is never refused when the Core is made. So a caller of `run` or `step`
   may have to handle a refusal, on a core of any size.
-- Only moves and zeroings that retire count as eliminated, though the events show wrong-path ones too.
+- Only moves and zeroings that retire count as eliminated, though the events show wrong-path ones
+  too.
 - Zeroing is recognized from an instruction's text, so `xor r1, r2, r3` runs even if r2 and r3 share
   a register.
 - A stall is a cycle in which renaming stopped short, even if it renamed something first. If the
@@ -37,7 +38,8 @@
 - A branch takes its checkpoint when it's renamed, and gives it up when it runs. It never waits for
   one, and never borrows another branch's.
 - Nothing is renamed in the cycle that finds a wrong branch, so a walk takes at least one cycle.
-  Older instructions go on running and retiring during a walk, and an older wrong branch takes it over.
+  Older instructions go on running and retiring during a walk, and an older wrong branch takes it
+  over.
 - A branch to itself counts as backward. A wrong guess costs a recovery even if the target is the
   next instruction.
 - A jump and an eliminated instruction each take a place in the window until they retire.
