@@ -25,6 +25,9 @@ fn Core.rename_one(edit self) -> Bool {
   claim keeps_oldest(old self, self)
   claim (old self).is_done() or (old self).is_too_small() or @uncanceled() > 0
   claim if result { @uncanceled() > 0 }
+  claim every register: Hidden {
+    if (old @renamer).needs(register) { @renamer.needs(register) }
+  }
 
   // Overwriting a name never changes another's value, even one that shared its register.
   claim every other: Name {
