@@ -100,15 +100,6 @@ fn Core.all_references(self) -> List<Reference> {
         == reference_count(@renamer.map, @renamer.window.items()[..position], register)
     }
 
-    // This step keeps the proof of the first invariant short.
-    prove every register: Hidden {
-      every holder: Holder {
-        @is_held_by(register, holder, position + 1)
-          == (@is_held_by(register, holder, position)
-            or (holder is :instruction(hold) and @has_hold_at(position, register, hold)))
-      }
-    }
-
     references.append(@references_at(position))
   }
 
